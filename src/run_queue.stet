@@ -1,0 +1,71 @@
+// The tasks that are ready to run: a list for each priority, and a bitmap of the lists in use.
+import ./bitmap { Bitmap, Priority }
+
+// A moment or a length of simulated time.
+pub type Ticks = Size
+
+// A task in the queue. `task` is its place in the workload.
+pub data Entry { task: Size, priority: Priority, posted_at: Ticks }
+
+pub type RunQueue { pub readonly lists: List<Deque<Entry>>, pub readonly bitmap: Bitmap }
+  where lists.size == 256
+  // A priority's bit is set exactly when its list isn't empty.
+  claim every priority: Priority { @bitmap.has(priority) == (@lists[priority].size > 0) }
+  // A task is only ever in the list of its own priority.
+  claim every priority: Priority {
+    every entry in @lists[priority] { entry.priority == priority }
+  }
+
+pub fn RunQueue.new() -> RunQueue {
+  claim every priority: Priority { result.lists[priority].is_empty() }
+
+  RunQueue { lists: List.filled(256, Deque<Entry>()), bitmap: Bitmap.new() }
+}
+
+pub fn RunQueue.post(edit self, entry: Entry) {
+  // The task goes to the back of its list, and nothing else moves.
+  claim every priority: Priority {
+    @lists[priority].into_list()
+      == (old self).lists[priority].into_list()
+        + if priority == entry.priority { [entry] } else { [] }
+  }
+
+  @lists[entry.priority].push_back(entry)
+  @bitmap.set(entry.priority)
+}
+
+pub fn RunQueue.most_urgent(self) -> Priority? {
+  claim if result is some(found) { not @lists[found].is_empty() }
+
+  // No waiting task is overlooked, or passed over for a less urgent one.
+  claim every priority: Priority {
+    every entry in @lists[priority] { result is some(found) and entry.priority <= found }
+  }
+
+  @bitmap.highest()
+}
+
+pub fn RunQueue.remove_first(edit self, priority: Priority) -> Entry {
+  require not @lists[priority].is_empty()
+  claim result.priority == priority
+
+  // The task comes from the front of its list, and nothing else moves.
+  claim every other: Priority {
+    (old self).lists[other].into_list()
+      == (if other == priority { [result] } else { [] }) + @lists[other].into_list()
+  }
+
+  entry = @lists[priority].pop_front() else panic("the list was required to have a task")
+  if @lists[priority].is_empty() { @bitmap.clear(priority) }
+  entry
+}
+
+// Every task in the queue, in the order in which they would be picked.
+pub fn RunQueue.waiting(self) -> List<Entry> {
+  var entries = List<Entry>()
+  for list in reverse @lists {
+    for entry in list { entries.push(entry) }
+  }
+
+  entries
+}
