@@ -7,7 +7,7 @@ pub type Priority = Int where 0 <= it < 256
 type Bit = Int where 0 <= it < 16
 
 // Priority p is bit p % 16 of groups[p / 16].
-pub type Bitmap { summary: u16 = 0, groups: [u16; 16] = [0; 16] }
+pub type Bitmap { pub readonly summary: u16 = 0, pub readonly groups: [u16; 16] = [0; 16] }
   // A group's summary bit is set exactly when one of its priorities' bits is.
   claim every group in 0..16 { is_set(@summary, group) == (@groups[group] != 0) }
 
