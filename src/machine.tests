@@ -1,0 +1,54 @@
+import ./model { Level, PlainQueue }
+
+type Few = Int where 1 <= it <= 4
+type Nap = Int where 0 <= it <= 6
+type SmallTasks = List<(Level, Few, Nap)> where it.size <= 10
+
+fn small_machine(core_count: Few, tasks: SmallTasks, ticks: Ticks) -> Machine {
+  Machine {
+    core_count,
+    tasks: tasks.map(((level, run, sleep)) => Task { priority: level.priority, run, sleep }),
+    ticks,
+  }
+}
+
+// Keeps no timers: a task's last pick says when it yields, and when and where it wakes.
+fn plain_run(machine: Machine) -> Run {
+  var queue = PlainQueue {}, picks = List.filled(machine.core_count, List<Pick>())
+  var wakes = List.filled_by(machine.tasks.size, task => (task % machine.core_count, 0))
+  for now in 0..machine.ticks {
+    for number in 0..machine.core_count {
+      for task, details in machine.tasks {
+        if wakes[task] == (number, now) {
+          queue.post(Entry { task, priority: details.priority, posted_at: now })
+        }
+      }
+
+      if picks[number].any(pick => now < pick.at + machine.tasks[pick.entry.task].run) { continue }
+      entry = queue.pick() else continue
+      picks[number].push(Pick { entry, at: now })
+      wakes[entry.task] =
+        (number, now + machine.tasks[entry.task].run + machine.tasks[entry.task].sleep)
+    }
+  }
+
+  Run { picks, waiting: queue.entries.sorted_by(entry => -entry.priority), ticks: machine.ticks }
+}
+
+test "cores that take turns agree with a plain simulation" (core_count: Few, tasks: SmallTasks) {
+  machine = small_machine(core_count, tasks, 30)
+  expect machine.run_in_turns() == plain_run(machine)
+}
+
+test "equal tasks that never sleep share a core in rotation, and starve a less urgent one" {
+  run = small_machine(1, [(:lowest, 1, 0), (:highest, 2, 0), (:highest, 3, 0)], 10).run_in_turns()
+  expect run.picks[0].map(pick => (pick.at, pick.entry.task, pick.waited()))
+    == [(0, 1, 0), (2, 2, 2), (5, 1, 3), (7, 2, 2)]
+  expect run.waiting.map(entry => (entry.task, entry.posted_at)) == [(1, 7), (0, 0)]
+}
+
+test "a more urgent task waits for the running one to yield" {
+  run = small_machine(1, [(:highest, 1, 1), (:lowest, 4, 6)], 6).run_in_turns()
+  expect run.picks[0].map(pick => (pick.at, pick.entry.task, pick.waited()))
+    == [(0, 0, 0), (1, 1, 1), (5, 0, 3)]
+}
