@@ -1,3 +1,4 @@
+import sim
 import ./model { Level, PlainQueue }
 
 type Few = Int where 1 <= it <= 4
@@ -51,4 +52,61 @@ test "a more urgent task waits for the running one to yield" {
   run = small_machine(1, [(:highest, 1, 1), (:lowest, 4, 6)], 6).run_in_turns()
   expect run.picks[0].map(pick => (pick.at, pick.entry.task, pick.waited()))
     == [(0, 0, 0), (1, 1, 1), (5, 0, 3)]
+}
+
+// Each wake leads to one post, on time, which is either picked once or still waiting at the end.
+fn expect_no_task_lost_or_doubled(machine: Machine, run: Run) {
+  for task, details in machine.tasks {
+    var wakes_at = 0
+    for pick in run.picks.flatten()
+        .filter(pick => pick.entry.task == task)
+        .sorted_by(pick => pick.at) {
+      expect pick.entry == Entry { task, priority: details.priority, posted_at: wakes_at }
+      wakes_at = pick.at + details.run + details.sleep
+    }
+
+    left = run.waiting.filter(entry => entry.task == task).map(entry => entry.posted_at)
+    expect left == if wakes_at < run.ticks { [wakes_at] } else { [] }
+  }
+}
+
+// Whichever way a tick's races went, a task that waited through all of it was there for each pick.
+fn expect_no_task_passed_over(machine: Machine, run: Run) {
+  stays = run.picks.flatten() + run.waiting.map(entry => Pick { entry, at: run.ticks })
+  for now in 0..run.ticks {
+    passed_over = stays.filter(stay => stay.entry.posted_at < now < stay.at).map(stay => stay.entry)
+    for picks in run.picks {
+      running = picks.filter(pick => pick.at <= now < pick.at + machine.tasks[pick.entry.task].run)
+      expect running.size == 1 or (running.is_empty() and passed_over.is_empty())
+      if running is [Pick { entry, at }] and at == now {
+        expect passed_over.all(other => {
+          (-entry.priority, entry.posted_at) <= (-other.priority, other.posted_at)
+        })
+      }
+    }
+  }
+}
+
+fn check_parallel_run(machine: Machine) {
+  run = simulate(only: [], () => machine.run_in_parallel())
+  expect_no_task_lost_or_doubled(machine, run)
+  expect_no_task_passed_over(machine, run)
+}
+
+test "racing cores lose no task, and pass none over" (core_count: Few, tasks: SmallTasks) {
+  check_parallel_run(small_machine(core_count, tasks, 12))
+}
+
+test "three racing cores share an overload" {
+  tasks: SmallTasks = [
+    (:highest, 1, 0),
+    (:highest, 2, 1),
+    (:next_group, 1, 2),
+    (:end_of_group, 1, 0),
+    (:end_of_group, 3, 0),
+    (:end_of_group, 1, 1),
+    (:lowest, 1, 0),
+  ]
+
+  check_parallel_run(small_machine(3, tasks, 12))
 }
