@@ -1,0 +1,40 @@
+import ./core { Pick }
+
+// Tasks 0 and 1 have priority 9, and task 2 has priority 3.
+fn posted(task: Size, posted_at: Ticks) -> Entry {
+  Entry { task, priority: if task < 2 { 9 } else { 3 }, posted_at }
+}
+
+fn sample_run() -> Run {
+  Run {
+    picks: [
+      [Pick { entry: posted(0, 0), at: 0 }, Pick { entry: posted(1, 7), at: 9 }],
+      [Pick { entry: posted(1, 0), at: 5 }],
+    ],
+    waiting: [posted(0, 9), posted(2, 0)],
+    ticks: 10,
+  }
+}
+
+test "a priority's waits add up across tasks and cores" {
+  tally = measure(sample_run(), 3, 1).by_priority[9]
+  expect tally == Tally { picked: 3, still_waiting: 1, over_limit: 2, total: 8, longest: 5 }
+  expect tally.mean() == 2.0
+}
+
+test "a task that was never picked has waited for the whole run" {
+  expect measure(sample_run(), 3, 9).by_task[2]
+    == Tally { still_waiting: 1, over_limit: 1, total: 10, longest: 10 }
+}
+
+fn times_over(limit: Ticks) -> List<Size> {
+  measure(sample_run(), 3, limit).by_task.map(tally => tally.over_limit)
+}
+
+// A wait of exactly the limit isn't over it.
+test times_over {
+  0  => [1, 2, 1]
+  4  => [0, 1, 1]
+  5  => [0, 0, 1]
+  10 => [0, 0, 0]
+}
