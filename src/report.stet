@@ -1,0 +1,65 @@
+// Lays out a run as text.
+import unicode
+import ./core { Pick }
+import ./machine { Run }
+import ./run_queue { Ticks }
+import ./waits { Waits }
+import ./workload { Task }
+
+pub fn render(run: Run, tasks: [Task], limit: Ticks) -> Text {
+  measured = waits.measure(run, tasks.size, limit)
+  var report = ""
+  for number, picks in run.picks { report.add("{core_section(number, picks)}\n") }
+  report.add("{priority_section(measured)}\n")
+  report.add(over_limit_section(measured, tasks))
+  report
+}
+
+fn core_section(number: Size, picks: [Pick]) -> Text {
+  section(
+    "Picks of core {number}",
+    ["tick", "task", "priority", "waited"],
+    picks.map(pick => cells([pick.at, pick.entry.task, pick.entry.priority, pick.waited()])),
+  )
+}
+
+fn priority_section(measured: Waits) -> Text {
+  var rows = List<List<Text>>()
+  for priority, tally in reverse measured.by_priority {
+    if tally.count() == 0 { continue }
+    rows.push(
+      cells([priority, tally.picked, tally.still_waiting, tally.longest])
+        + [tally.mean().to_fixed(1)]
+    )
+  }
+
+  section(
+    "Ticks waited at each priority",
+    ["priority", "picks", "still waiting", "longest", "mean"],
+    rows,
+  )
+}
+
+fn over_limit_section(measured: Waits, tasks: [Task]) -> Text {
+  var rows = List<List<Text>>()
+  for task, tally in measured.by_task {
+    if tally.over_limit == 0 { continue }
+    ever_picked: Text = if tally.picked > 0 { "yes" } else { "no" }
+    rows.push(cells([task, tasks[task].priority, tally.over_limit, tally.longest]) + [ever_picked])
+  }
+
+  section(
+    "Tasks that waited longer than {measured.limit.with_noun("tick", "ticks")}",
+    ["task", "priority", "times", "longest", "ever picked"],
+    rows,
+  )
+}
+
+fn cells(numbers: [Int]) -> List<Text> { numbers.map(number => "{number}") }
+
+fn section(title: Str, take headings: List<Text>, take rows: List<List<Text>>) -> Text {
+  if rows.is_empty() { return "{title}: none\n" }
+  alignments = List.filled(headings.size, unicode.Align.right)
+  rows.insert(0, headings)
+  "{title}:\n{unicode.format_table(rows, alignments)}"
+}
