@@ -1,4 +1,5 @@
 // The tasks that a machine runs.
+import random
 import ./bitmap { Priority }
 import ./run_queue { Ticks }
 
@@ -6,3 +7,30 @@ pub type Span = Ticks where it >= 1
 
 // Each time that a task is picked, it runs for `run` ticks, yields, and sleeps for `sleep` ticks.
 pub data Task { priority: Priority, run: Span, sleep: Ticks }
+
+pub Task is Shown {
+  fn text(self) -> Text { "{@priority}:{@run}:{@sleep}" }
+}
+
+pub Task is FromText {
+  misfit = "must be PRIORITY:RUN:SLEEP, with a priority from 0 to 255 and a run of at least 1"
+
+  fn read(text: Str) -> Task? {
+    [priority, run, sleep] = text.split(':').list() else return none
+    Task {
+      priority: try Priority.of(try priority.to_int()),
+      run: try Span.of(try run.to_int()),
+      sleep: try Ticks.of(try sleep.to_int()),
+    }
+  }
+}
+
+// About five of these tasks keep one core busy.
+pub fn generate(count: Size, seed: Int) -> List<Task> {
+  var rng = random.new(seed)
+  List.filled_by(count, _ => Task {
+    priority: rng.below(256),
+    run: 1 + rng.below(4),
+    sleep: rng.below(31),
+  })
+}
