@@ -4,6 +4,12 @@ import server/scenarios { CommandResult, run_command, start_command }
 fn with_tool(scene: fn()) { scenarios.run(main, autostart: false, scene) }
 
 const starvation_report = """
+  Tasks:
+  task  priority  run  sleep
+     0       200    3      0
+     1       200    3      0
+     2         5    1      0
+
   Picks of core 0:
   tick  task  priority  waited
      0     0       200       0

@@ -8,11 +8,20 @@ import ./workload { Task }
 
 pub fn render(run: Run, tasks: [Task], limit: Ticks) -> Text {
   measured = waits.measure(run, tasks.size, limit)
-  var report = ""
+  var report = "{task_section(tasks)}\n"
   for number, picks in run.picks { report.add("{core_section(number, picks)}\n") }
   report.add("{priority_section(measured)}\n")
   report.add(over_limit_section(measured, tasks))
   report
+}
+
+fn task_section(tasks: [Task]) -> Text {
+  var rows = List<List<Text>>()
+  for number, task in tasks {
+    rows.push(cells([number, task.priority, task.run, task.sleep]))
+  }
+
+  section("Tasks", ["task", "priority", "run", "sleep"], rows)
 }
 
 fn core_section(number: Size, picks: [Pick]) -> Text {

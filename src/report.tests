@@ -18,8 +18,14 @@ fn sample_run() -> Run {
   }
 }
 
-test "a report has the picks, the waits and the tasks over the limit" {
+test "a report has the tasks, the picks, the waits and the tasks over the limit" {
   expect render(sample_run(), tasks, 1) == """
+    Tasks:
+    task  priority  run  sleep
+       0       200    3      0
+       1       200    9      0
+       2         5    1      0
+
     Picks of core 0:
     tick  task  priority  waited
        0     0       200       0
