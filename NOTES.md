@@ -15,3 +15,19 @@
 4. The search through the two levels finds the same priority as a scan of all 256 from the top.
 5. No task is lost, and none runs on two cores at once, however the cores' steps interleave.
 6. Every task that waited longer than the limit is reported, even if no core ever picked it.
+
+## Other rules
+- In each tick, a core lets its task yield if it's due, posts the tasks that wake on it, and then
+  picks if it's free. So a task with no sleep goes to the back of its list before the next pick.
+- A running task is never preempted, and a waiting task's priority never rises.
+- Every task first wakes at tick 0, task n on core n modulo the number of cores. After that it wakes
+  on the core that last ran it. Tasks that wake together on one core are posted by their numbers.
+- A core picks from what has been posted so far, so it may miss a task that another core posts later
+  in the same tick.
+- A wait runs from the post to the pick. One that's unfinished when the run ends counts up to that
+  end, in the mean, in the longest wait and against the limit.
+- A wait of exactly the limit isn't over it.
+- Random tasks are numbered after the given ones. Each has a priority from 0 to 255, a run of 1 to 4
+  ticks and a sleep of 0 to 30, which stay the same for the whole run.
+- A machine has at most 256 cores, which is as many threads as the runtime starts.
+- The exit code is 0 even if tasks waited too long, and 2 for a bad command line.
