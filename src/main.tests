@@ -58,7 +58,7 @@ test "a value out of range is refused by name" with scenarios {
   (arguments, name) = each(
     ("--cores 0", "--cores"),
     ("--cores 257", "--cores"),
-    ("--ticks 0", "--ticks"),
+    ("--ticks 0", "--ticks must be at least 1"),
     ("--limit -1", "--limit"),
     ("--random -1", "--random"),
     ("256:1:0", "PRIORITY:RUN:SLEEP"),

@@ -3,8 +3,8 @@ import random
 import ./bitmap { Priority }
 import ./run_queue { Ticks }
 
-// A length of time that lasts at least one tick.
-pub type Span = Int where 1 <= it <= Size.largest()
+// A number of Ticks that is at least one.
+pub type Span = Int where 1 <= it <= 1 << 56
 
 // Each time that a task is picked, it runs for `run` ticks, yields, and sleeps for `sleep` ticks.
 pub data Task { priority: Priority, run: Span, sleep: Ticks }
