@@ -7,7 +7,11 @@ import ./lockstep
 import ./machine { CoreCount, Machine }
 import ./report
 import ./run_queue { Ticks }
+import ./shared_queue { Ready }
 import ./workload { Span, Task }
+
+// No task leaves the queue except by a pick.
+claim never uses Ready.remove_first except [shared_queue.pick]
 
 // Simulates cores that share a run queue, and reports how long tasks waited.
 data Options {

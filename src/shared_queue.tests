@@ -83,3 +83,13 @@ test "a post races with the pick that clears its group" {
     [:post(:highest), :post(:lowest), :pick],
   ])
 }
+
+test "a pick gives the oldest task of the most urgent priority, until none is left" {
+  var unshared = Unshared { queue: RunQueue.new() }
+  for task, priority in [15, 16, 0, 16, 15] {
+    unshared.queue.post(Entry { task, priority, posted_at: 0 })
+  }
+
+  for task in [1, 3, 0, 4, 2] { expect unshared.pick()?.task == task }
+  expect unshared.pick() is none
+}
