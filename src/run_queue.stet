@@ -62,9 +62,39 @@ pub fn RunQueue.remove_first(edit self, priority: Priority) -> Entry {
 
 // Every task in the queue, in the order in which they would be picked.
 pub fn RunQueue.waiting(self) -> List<Entry> {
+  // It has each priority's whole list, in order, and nothing else.
+  claim every priority: Priority {
+    result.filter(entry => entry.priority == priority) == @lists[priority].items()
+  }
+
+  claim every i in 1..result.size { result[i - 1].priority >= result[i].priority }
+
+  // No starved task is left out.
+  claim every list in @lists {
+    every entry in list { result.has(entry) }
+  }
+
   var entries = List<Entry>()
-  for list in reverse @lists {
-    for entry in list { entries.push(entry) }
+  for at, list in reverse @lists {
+    invariant every priority: Priority {
+      entries.filter(entry => entry.priority == priority)
+        == if priority >= at { @lists[priority].items() } else { [] }
+    }
+
+    invariant every entry in entries { entry.priority >= at }
+    invariant every i in 1..entries.size { entries[i - 1].priority >= entries[i].priority }
+
+    spec more_urgent = entries
+    for index, entry in list {
+      invariant entries == more_urgent + list.items()[..index]
+
+      entries.push(entry)
+    }
+
+    prove every priority: Priority {
+      list.items().filter(entry => entry.priority == priority)
+        == if priority == at { list.items() } else { [] }
+    }
   }
 
   entries
