@@ -1,4 +1,5 @@
 // Adds up how long tasks waited in the queue.
+import ./core { Pick }
 import ./machine { Run }
 import ./run_queue { Entry, Ticks }
 
@@ -22,6 +23,30 @@ pub fn Tally.mean(self) -> F64 {
 
 type Ending = picked | still_waiting
 
+// One stay in the queue, from a post until a pick or the end of the run.
+spec data Stay { entry: Entry, waited: Int, ending: Ending }
+
+spec fn picked_stays(picks: [Pick]) -> [Stay] {
+  picks.map(pick => Stay {
+    entry: pick.entry,
+    waited: pick.at - pick.entry.posted_at,
+    ending: :picked,
+  })
+}
+
+spec fn unfinished_stays(waiting: [Entry], end: Int) -> [Stay] {
+  waiting.map(entry => Stay { entry, waited: end - entry.posted_at, ending: :still_waiting })
+}
+
+spec fn Tally.sums_up(self, stays: [Stay], limit: Int) -> Bool {
+  @picked == stays.count(stay => stay.ending == :picked)
+    and @still_waiting == stays.count(stay => stay.ending == :still_waiting)
+    and @over_limit == stays.count(stay => stay.waited > limit)
+    and @total == stays.sum(stay => stay.waited)
+    and stays.all(stay => stay.waited <= @longest)
+    and (@longest == 0 or stays.any(stay => stay.waited == @longest))
+}
+
 fn Tally.add(edit self, waited: Ticks, ending: Ending, limit: Ticks) {
   match ending {
     :picked => @picked += 1
@@ -33,12 +58,25 @@ fn Tally.add(edit self, waited: Ticks, ending: Ending, limit: Ticks) {
   @longest = max(@longest, waited)
 }
 
-pub data Waits { by_priority: List<Tally>, by_task: List<Tally>, limit: Ticks }
+pub type Waits {
+  pub readonly by_priority: List<Tally>,
+  pub readonly by_task: List<Tally>,
+  pub readonly limit: Ticks,
+  stays: ProofOnly<List<Stay>> = proof_only([]),
+}
+  // The figures of each priority and each task are exactly those of its own stays.
+  claim every priority, tally in @by_priority {
+    tally.sums_up(@stays.filter(stay => stay.entry.priority == priority), @limit)
+  }
+  claim every task, tally in @by_task {
+    tally.sums_up(@stays.filter(stay => stay.entry.task == task), @limit)
+  }
 
 fn Waits.add(edit self, entry: Entry, until: Ticks, ending: Ending) {
   waited = until - entry.posted_at
   @by_priority[entry.priority].add(waited, ending, @limit)
   @by_task[entry.task].add(waited, ending, @limit)
+  @stays = proof_only(@stays + [Stay { entry, waited, ending }])
 }
 
 spec fn Waits.reports(self, entry: Entry, until: Int) -> Bool {
@@ -54,6 +92,11 @@ pub fn measure(run: Run, task_count: Size, limit: Ticks) -> Waits {
   }
 
   claim every entry in run.waiting { result.reports(entry, run.ticks) }
+
+  // Every priority and task has a tally, and each stay of the run is added up once.
+  claim result.by_priority.size == 256 and result.by_task.size == task_count
+  claim result.stays
+    == run.picks.flat_map(picks => picked_stays(picks)) + unfinished_stays(run.waiting, run.ticks)
 
   var waits = Waits {
     by_priority: List.filled(256, Tally {}),
