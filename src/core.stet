@@ -13,18 +13,67 @@ data Timer { task: Size, due: Int }
 fn is_earlier(a: Timer, b: Timer) -> Bool { (a.due, a.task) < (b.due, b.task) }
 
 pub type Core { running: Timer? = none, sleeping: Heap<Timer>, pub readonly picks: List<Pick> = [] }
+  // The first of the sleeping tasks is the next to wake.
+  claim is_heap(@sleeping.items(), is_earlier)
+
+// How many times the core has this task, running or asleep.
+pub spec fn Core.copies_of(self, task: Int) -> Int {
+  Int(@running is some(timer) and timer.task == task)
+    + @sleeping.items().count(timer => timer.task == task)
+}
+
+spec fn times_posted(task: Int) -> Int {
+  Ready.post.calls.count(call => call.args.entry.task == task)
+}
+
+spec fn times_removed(task: Int) -> Int {
+  Ready.remove_first.calls.count(call => call.result is some(entry) and entry.task == task)
+}
 
 // The tasks are dealt out to the cores like cards, and all of them wake at tick 0.
 pub fn Core.new(number: Size, core_count: Size, task_count: Size) -> Core {
   require number < core_count
+  claim every task: Size {
+    result.copies_of(task) == Int(task < task_count and task % core_count == number)
+  }
 
   var sleeping = Heap<Timer>()
-  for task in number..task_count by core_count { sleeping.push(Timer { task, due: 0 }, is_earlier) }
+  for task in number..task_count by core_count {
+    invariant task % core_count == number
+    invariant every other: Size {
+      sleeping.items().count(timer => timer.task == other)
+        == Int(other < task and other % core_count == number)
+    }
+
+    prove every other in task + 1..task + core_count { other % core_count != number } by {
+      remainders_differ(task, other, core_count)
+    }
+
+    sleeping.push(Timer { task, due: 0 }, is_earlier)
+  }
+
   Core { sleeping }
+}
+
+proof fn remainders_differ(a: Int, b: Int, divisor: Int) {
+  require 0 <= a < b < a + divisor
+  claim a % divisor != b % divisor
 }
 
 // No other core may have begun a later tick, or a task could be picked before it was posted.
 pub fn Core.step(edit self, tasks: [Task], now: Ticks) {
+  // No task is lost or doubled, whatever the other cores do: the core gives up just the tasks that
+  // it posts, and gains just the one that it takes from the queue.
+  claim every task: Size {
+    if succeeds {
+      @copies_of(task) + times_posted(task) == (old self).copies_of(task) + times_removed(task)
+    }
+  }
+
+  // Nor is a task left asleep, or running, once its time is up.
+  claim every timer in @sleeping.items() { timer.due > now }
+  claim if @running is some(timer) { timer.due > now }
+
   @yield_if_due(tasks, now)
   @wake_due_tasks(tasks, now)
   if @running is none and shared_queue.pick() is some(entry) {
@@ -34,6 +83,8 @@ pub fn Core.step(edit self, tasks: [Task], now: Ticks) {
 }
 
 fn Core.yield_if_due(edit self, tasks: [Task], now: Ticks) {
+  claim every task: Size { @copies_of(task) == (old self).copies_of(task) }
+
   if @running is some(Timer { task, due }) and due <= now {
     @sleeping.push(Timer { task, due: now + tasks[task].sleep }, is_earlier)
     @running = none
@@ -41,7 +92,19 @@ fn Core.yield_if_due(edit self, tasks: [Task], now: Ticks) {
 }
 
 fn Core.wake_due_tasks(edit self, tasks: [Task], now: Ticks) {
+  claim every task: Size {
+    if succeeds {
+      @copies_of(task) + times_posted(task) == (old self).copies_of(task)
+    }
+  }
+
+  claim every timer in @sleeping.items() { timer.due > now }
+
   while @sleeping.peek() is some(Timer { task, due }) and due <= now {
+    invariant every other: Size {
+      @copies_of(other) + times_posted(other) == (old self).copies_of(other)
+    }
+
     Ready.post(Entry { task, priority: tasks[task].priority, posted_at: now })
     @sleeping.pop(is_earlier)
   }
