@@ -22,6 +22,8 @@ pub spec fn Core.copies_of(self, task: Int) -> Int {
     + @sleeping.items().count(timer => timer.task == task)
 }
 
+spec fn Core.is_busy(self, now: Int) -> Bool { @running is some(timer) and now < timer.due }
+
 spec fn times_posted(task: Int) -> Int {
   Ready.post.calls.count(call => call.args.entry.task == task)
 }
@@ -73,6 +75,29 @@ pub fn Core.step(edit self, tasks: [Task], now: Ticks) {
   // Nor is a task left asleep, or running, once its time is up.
   claim every timer in @sleeping.items() { timer.due > now }
   claim if @running is some(timer) { timer.due > now }
+
+  // A task is posted at its own priority, and its wait starts now.
+  claim before Ready.post(entry) {
+    entry.posted_at == now and tasks.get(entry.task)?.priority == entry.priority
+  }
+
+  // A core picks exactly when it's free, so it never preempts a task or idles without looking.
+  claim if succeeds {
+    shared_queue.pick.calls.size == Int(not (old self).is_busy(now))
+  }
+
+  // It runs and records the task that it picked, and no other.
+  claim if succeeds {
+    if last shared_queue.pick returned some(entry) {
+      @running is some(timer)
+        and timer.task == entry.task
+        and timer.due == now + tasks[entry.task].run
+        and @picks == old @picks + [Pick { entry, at: now }]
+    } else {
+      @running == (if (old self).is_busy(now) { old @running } else { none })
+        and @picks == old @picks
+    }
+  }
 
   @yield_if_due(tasks, now)
   @wake_due_tasks(tasks, now)
