@@ -3,7 +3,7 @@ import cores
 import ./core { Core, Pick }
 import ./lockstep { Barrier, Lockstep }
 import ./run_queue { Entry, RunQueue, Ticks }
-import ./shared_queue { Ready }
+import ./shared_queue { Ready, Unshared }
 import ./workload { Task }
 
 // `cores.each` starts at most 256 threads.
@@ -16,14 +16,54 @@ pub data Run { picks: List<List<Pick>>, waiting: List<Entry>, ticks: Ticks }
 
 // In each tick the cores take turns, from core 0 up, so a run always has the same result.
 pub fn Machine.run_in_turns(self) -> Run {
-  with Ready = RunQueue.new() {
-    var all = List.filled_by(@core_count, number => Core.new(number, @core_count, @tasks.size))
-    for now in 0..@ticks {
-      for edit one in all { one.step(@tasks, now) }
-    }
-
-    Run { picks: all.map(one => one.picks), waiting: Ready.waiting(), ticks: @ticks }
+  var turns = Turns.new(@core_count, @tasks.size)
+  for now in 0..@ticks { turns.tick(@tasks, now) }
+  Run {
+    picks: turns.all.map(one => one.picks),
+    waiting: turns.ready.queue.waiting(),
+    ticks: @ticks,
   }
+}
+
+// The cores and the queue of a run in turns, between two ticks.
+type Turns { all: List<Core>, ready: Unshared, task_count: Size }
+  // Each task is in exactly one place: running on one core, asleep on one, or once in the queue.
+  claim every task: Size {
+    @all.sum(one => one.copies_of(task)) + @ready.queue.copies_of(task) == Int(task < @task_count)
+  }
+
+fn Turns.new(core_count: CoreCount, task_count: Size) -> Turns {
+  claim result.task_count == task_count
+
+  all = List.filled_by(core_count, number => Core.new(number, core_count, task_count))
+  prove every task: Size {
+    all.sum(one => one.copies_of(task)) == Int(task < task_count)
+  } by {
+    only_one_has(all, task, task % core_count)
+  }
+
+  Turns { all, ready: Unshared { queue: RunQueue.new() }, task_count }
+}
+
+proof fn only_one_has(all: [Core], task: Int, owner: Int) {
+  require every number, one in all { number == owner or one.copies_of(task) == 0 }
+  claim all.sum(one => one.copies_of(task))
+    == if 0 <= owner < all.size { all[owner].copies_of(task) } else { 0 }
+}
+
+fn Turns.tick(edit self, tasks: [Task], now: Ticks) {
+  claim @task_count == old @task_count
+
+  for edit one in @all { take_turn(edit one, edit @ready, tasks, now) }
+}
+
+fn take_turn(edit one: Core, edit ready: Unshared, tasks: [Task], now: Ticks) {
+  claim every task: Size {
+    one.copies_of(task) + ready.queue.copies_of(task)
+      == (old one).copies_of(task) + (old ready).queue.copies_of(task)
+  }
+
+  with Ready = edit ready { one.step(tasks, now) }
 }
 
 // Each core has a thread of its own. Within a tick they race, so two runs may differ.

@@ -16,8 +16,14 @@ pub type RunQueue { pub readonly lists: List<Deque<Entry>>, pub readonly bitmap:
     every entry in @lists[priority] { entry.priority == priority }
   }
 
+// How many times this task is in the queue.
+pub spec fn RunQueue.copies_of(self, task: Int) -> Int {
+  @lists.sum(list => list.items().count(entry => entry.task == task))
+}
+
 pub fn RunQueue.new() -> RunQueue {
   claim every priority: Priority { result.lists[priority].is_empty() }
+  claim every task: Size { result.copies_of(task) == 0 }
 
   RunQueue { lists: List.filled(256, Deque<Entry>()), bitmap: Bitmap.new() }
 }
@@ -28,6 +34,10 @@ pub fn RunQueue.post(edit self, entry: Entry) {
     @lists[priority].into_list()
       == (old self).lists[priority].into_list()
         + if priority == entry.priority { [entry] } else { [] }
+  }
+
+  claim every task: Size {
+    @copies_of(task) == (old self).copies_of(task) + Int(task == entry.task)
   }
 
   @lists[entry.priority].push_back(entry)
@@ -53,6 +63,10 @@ pub fn RunQueue.remove_first(edit self, priority: Priority) -> Entry {
   claim every other: Priority {
     (old self).lists[other].into_list()
       == (if other == priority { [result] } else { [] }) + @lists[other].into_list()
+  }
+
+  claim every task: Size {
+    @copies_of(task) == (old self).copies_of(task) - Int(task == result.task)
   }
 
   entry = @lists[priority].pop_front() else panic("the list was required to have a task")
