@@ -24,6 +24,14 @@ pub spec fn Core.copies_of(self, task: Int) -> Int {
 
 spec fn Core.is_busy(self, now: Int) -> Bool { @running is some(timer) and now < timer.due }
 
+spec fn Core.starts_sleep(self, timer: Timer, tasks: [Task], now: Int) -> Bool {
+  @running is some(Timer { task, due })
+    and due <= now
+    and timer.task == task
+    and tasks.get(task) is some(details)
+    and timer.due == now + details.sleep
+}
+
 spec fn times_posted(task: Int) -> Int {
   Ready.post.calls.count(call => call.args.entry.task == task)
 }
@@ -38,6 +46,9 @@ pub fn Core.new(number: Size, core_count: Size, task_count: Size) -> Core {
   claim every task: Size {
     result.copies_of(task) == Int(task < task_count and task % core_count == number)
   }
+
+  claim result.running is none and result.picks.is_empty()
+  claim every timer in result.sleeping.items() { timer.due == 0 }
 
   var sleeping = Heap<Timer>()
   for task in number..task_count by core_count {
@@ -75,6 +86,14 @@ pub fn Core.step(edit self, tasks: [Task], now: Ticks) {
   // Nor is a task left asleep, or running, once its time is up.
   claim every timer in @sleeping.items() { timer.due > now }
   claim if @running is some(timer) { timer.due > now }
+
+  // A task that yields sleeps for as long as it asks, and no task wakes early.
+  claim every timer: Timer {
+    if timer.due > now {
+      @sleeping.items().count_of(timer)
+        == (old @sleeping).items().count_of(timer) + Int((old self).starts_sleep(timer, tasks, now))
+    }
+  }
 
   // A task is posted at its own priority, and its wait starts now.
   claim before Ready.post(entry) {
@@ -124,6 +143,11 @@ fn Core.wake_due_tasks(edit self, tasks: [Task], now: Ticks) {
   }
 
   claim every timer in @sleeping.items() { timer.due > now }
+  claim every timer: Timer {
+    if timer.due > now {
+      @sleeping.items().count_of(timer) == (old @sleeping).items().count_of(timer)
+    }
+  }
 
   while @sleeping.peek() is some(Timer { task, due }) and due <= now {
     invariant every other: Size {
