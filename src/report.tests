@@ -1,3 +1,4 @@
+import ./model { Level }
 import ./run_queue { Entry }
 
 const tasks: List<Task> = [
@@ -48,4 +49,70 @@ test "a report has the tasks, the picks, the waits and the tasks over the limit"
 
 test "a report says when no task waited too long" {
   expect render(sample_run(), tasks, 4).ends_with("\nTasks that waited longer than 4 ticks: none\n")
+}
+
+type TaskNumber = Int where 0 <= it < 4
+type Wait = Int where 0 <= it <= 1000
+
+// A task's stay in the queue, which a pick or the end of the run cut off.
+data Stay { task: TaskNumber, waited: Wait, is_picked: Bool }
+
+fn run_of(stays: [Stay], workload: [Task]) -> Run {
+  var run = Run { picks: [[], []], waiting: [], ticks: 1000 }
+  for index, stay in stays {
+    priority = workload[stay.task].priority
+    entry = Entry { task: stay.task, priority, posted_at: 1000 - stay.waited }
+    if stay.is_picked {
+      run.picks[index % 2].push(Pick { entry, at: 1000 })
+    } else {
+      run.waiting.push(entry)
+    }
+  }
+
+  run
+}
+
+// The rows of the section whose title begins this way, with one space between cells.
+fn rows_of(report: Str, title: Str) -> List<Text> {
+  text =
+    report.split_text("\n\n").first_where(part => part.starts_with(title)) else panic("no {title}")
+  lines = text.lines()
+  lines[min(2, lines.size)..].map(line => line.words().list().join(" "))
+}
+
+fn longest(stays: [Stay]) -> Int { stays.map(stay => stay.waited).max() else 0 }
+
+test "a report lists just the tasks that waited too long" (
+  levels: [Level; 4],
+  stays: List<Stay>,
+  limit: Wait,
+) {
+  workload = levels.map(level => Task { priority: level.priority, run: 1, sleep: 0 })
+  var expected = List<Text>()
+  for number, task in workload {
+    own = stays.filter(stay => stay.task == number)
+    late = own.filter(stay => stay.waited > limit)
+    ever_picked = if own.any(stay => stay.is_picked) { "yes" } else { "no" }
+    if late.is_empty() { continue }
+    expected.push("{number} {task.priority} {late.size} {longest(late)} {ever_picked}")
+  }
+
+  expect rows_of(render(run_of(stays, workload), workload, limit), "Tasks that waited") == expected
+}
+
+test "a report has the figures of each priority that was posted" (
+  levels: [Level; 4],
+  stays: List<Stay>,
+) {
+  workload = levels.map(level => Task { priority: level.priority, run: 1, sleep: 0 })
+  var expected = List<Text>()
+  for level in reverse Level.all {
+    own = stays.filter(stay => levels[stay.task] == level)
+    if own.is_empty() { continue }
+    picks = own.count(stay => stay.is_picked)
+    mean = F64(own.sum(stay => stay.waited)) / F64(own.size)
+    expected.push("{level.priority} {picks} {own.size - picks} {longest(own)} {mean.to_fixed(1)}")
+  }
+
+  expect rows_of(render(run_of(stays, workload), workload, 0), "Ticks waited") == expected
 }

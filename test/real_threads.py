@@ -4,6 +4,7 @@
 import os
 import subprocess
 from collections import defaultdict, namedtuple
+from decimal import ROUND_HALF_UP, Decimal
 
 Task = namedtuple("Task", "priority run sleep")
 
@@ -62,7 +63,8 @@ def expected_summaries(stays, ticks, limit):
     for priority, group in sorted(by_priority.items(), reverse=True):
         waits = [stay.left - stay.posted for stay in group]
         picked = sum(stay.left < ticks for stay in group)
-        priority_rows.append([priority, picked, len(group) - picked, max(waits)])
+        mean = Decimal(sum(waits) / len(waits)).quantize(Decimal("0.1"), ROUND_HALF_UP)
+        priority_rows.append([priority, picked, len(group) - picked, max(waits), mean])
 
     for task, group in sorted(by_task.items()):
         late = [stay.left - stay.posted for stay in group if stay.left - stay.posted > limit]
@@ -81,7 +83,7 @@ def check(cores, task_count, ticks, limit):
     tasks = [Task(*map(int, row[1:])) for row in task_table]
     stays = find_stays(tasks, pick_tables, ticks)
     check_order(stays, ticks)
-    assert [[row[:4] for row in priority_table], late_table] == expected_summaries(stays, ticks, limit)
+    assert [priority_table, late_table] == expected_summaries(stays, ticks, limit)
 
 
 check(cores=4, task_count=24, ticks=10_000, limit=10)
