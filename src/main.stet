@@ -35,7 +35,15 @@ fn Options.machine(self) -> Machine {
   }
 }
 
+spec fn was_asked_for(in_turns: Bool) -> Bool {
+  any cli.read<Options>(_, _, _, _, _) returned options { options.in_turns == in_turns }
+}
+
 fn main() -> u8 {
+  // The cores race unless --in-turns is given. A test can't tell, since a race may go in turns.
+  claim before Machine.run_in_turns(_) { was_asked_for(in_turns: true) }
+  claim before Machine.run_in_parallel(_) { was_asked_for(in_turns: false) }
+
   options = cli.read<Options>("runqueue") catch e { return cli.report(e) }
   simulated = options.machine()
   run = if options.in_turns {

@@ -35,6 +35,16 @@ test "one core gives the same report on a thread and in turns" with scenarios {
   })
 }
 
+test "a wait is reported only if it's over --limit, even one of 0" with scenarios {
+  with_tool(() => {
+    expect run_command("--cores 1 --ticks 2 --limit 0 9:1:5 3:1:5").stdout.ends_with(
+      "task  priority  times  longest  ever picked\n   1         3      1        1          yes\n"
+    )
+    expect run_command("--cores 1 --ticks 2 --limit 1 9:1:5 3:1:5").stdout
+      .ends_with("1 tick: none\n")
+  })
+}
+
 test "with no arguments, four cores race" with scenarios {
   with_tool(() => {
     result = run_command("")

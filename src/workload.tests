@@ -28,3 +28,10 @@ expect generate(5, 1) != generate(5, 2)
 test "generated tasks use every priority" {
   expect Set.of(generate(5000, 1).map(task => task.priority)).size == 256
 }
+
+test "generated tasks run for 1 to 4 ticks, and sleep for 0 to 30" {
+  tasks = generate(5000, 1)
+  expect Set.of(tasks.map(task => Int(task.run))) == Set.of([1, 2, 3, 4])
+  expect Set.of(tasks.map(task => Int(task.sleep)))
+    == Set.of(List.filled_by(31, sleep => Int(sleep)))
+}

@@ -29,6 +29,12 @@ cmp first out
 # The longest run and sleep don't overflow.
 expect_exit 0 "$PROGRAM" 0:72057594037927936:0 255:1:72057594037927936
 
+# A report that couldn't be written mustn't pass for one in which no task waited too long.
+if [ -e /dev/full ]; then
+  expect_exit 1 sh -c '"$PROGRAM" > /dev/full'
+  expect_text err 'the output is incomplete'
+fi
+
 expect_exit 2 "$PROGRAM" 256:1:0
 expect_text err 'PRIORITY:RUN:SLEEP'
 
