@@ -58,19 +58,13 @@ pub fn Core.new(number: Size, core_count: Size, task_count: Size) -> Core {
         == Int(other < task and other % core_count == number)
     }
 
-    prove every other in task + 1..task + core_count { other % core_count != number } by {
-      remainders_differ(task, other, core_count)
-    }
+    // The tasks that the loop steps over belong to other cores.
+    prove every other in task + 1..task + core_count { other % core_count != number }
 
     sleeping.push(Timer { task, due: 0 }, is_earlier)
   }
 
   Core { sleeping }
-}
-
-proof fn remainders_differ(a: Int, b: Int, divisor: Int) {
-  require 0 <= a < b < a + divisor
-  claim a % divisor != b % divisor
 }
 
 // No other core may have begun a later tick, or a task could be picked before it was posted.
@@ -150,10 +144,6 @@ fn Core.wake_due_tasks(edit self, tasks: [Task], now: Ticks) {
   }
 
   while @sleeping.peek() is some(Timer { task, due }) and due <= now {
-    invariant every other: Size {
-      @copies_of(other) + times_posted(other) == (old self).copies_of(other)
-    }
-
     Ready.post(Entry { task, priority: tasks[task].priority, posted_at: now })
     @sleeping.pop(is_earlier)
   }

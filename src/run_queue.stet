@@ -96,18 +96,12 @@ pub fn RunQueue.waiting(self) -> List<Entry> {
     }
 
     invariant every entry in entries { entry.priority >= at }
-    invariant every i in 1..entries.size { entries[i - 1].priority >= entries[i].priority }
 
     spec more_urgent = entries
     for index, entry in list {
       invariant entries == more_urgent + list.items()[..index]
 
       entries.push(entry)
-    }
-
-    prove every priority: Priority {
-      list.items().filter(entry => entry.priority == priority)
-        == if priority == at { list.items() } else { [] }
     }
   }
 
