@@ -30,4 +30,5 @@
 - Random tasks are numbered after the given ones. Each has a priority from 0 to 255, a run of 1 to 4
   ticks and a sleep of 0 to 30, which stay the same for the whole run.
 - A machine has at most 256 cores, which is as many threads as the runtime starts.
-- The exit code is 0 even if tasks waited too long, and 2 for a bad command line.
+- The exit code is 0 even if tasks waited too long, 1 if the report couldn't be written, and 2 for a
+  bad command line.

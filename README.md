@@ -44,23 +44,44 @@ The queue is in src/bitmap.stet and src/run_queue.stet, its lock is in src/share
 core's tick is in src/core.stet.
 
 ## What's proved
+The queue:
 - The two-level search finds the same priority as a scan of all 256 from the top.
 - A priority's bit is set exactly when its list isn't empty, and a group's summary bit is set
   exactly when one of its priorities' bits is.
-- The queue names the most urgent priority that has a task waiting, and names none only if it's
-  empty.
-- A post adds a task to the back of its priority's list, a removal takes the one at the front, and
-  neither moves any other task.
-- Of a run's picks and the tasks left waiting, each wait over the limit marks its task as having
-  waited too long. Recording those waits and printing them are only tested.
+- A post adds a task to the back of its priority's list, and moves no other task.
+- A pick takes the oldest task of the most urgent priority, moves no other task, and finds none only
+  if the queue is empty. That's proved of a pick that has the queue to itself. That the lock keeps
+  racing cores out meanwhile is only tested.
+- The list of tasks left waiting has every task in the queue, once, with the most urgent first and
+  equal ones in the order of their posts.
+
+A core's tick, whatever the other cores do:
+- It loses no task and doubles none. The core gives up just the tasks that it posts, and gains just
+  the one that it picks.
+- A task runs and sleeps for just as long as it asks, and is then posted at its own priority.
+- The core picks exactly when it's free, and runs and records the task that it picked.
+
+A whole run:
+- With `--in-turns`, each task is in exactly one place after every tick: running on one core, asleep
+  on one, or once in the queue. For racing cores, the proofs stop at one core's tick and one call of
+  the queue, and the whole run is only tested.
+- For each priority and each task, the number of picks, the number still waiting, the times over the
+  limit, the total wait and the longest are exactly those of the run's recorded picks and the tasks
+  left waiting. So a task is marked as having waited too long if it did, and only then, even if it
+  was never picked. Collecting those records from the cores, the mean and the printing are only
+  tested.
 
 ## What's only tested
 - A pick finds a priority and removes its first task as one step. Racing cores' posts and picks are
   checked to fit some sequential order, with the bits matching the lists at every step.
-- The cores wake and yield tasks on time, lose none, and never run one twice at once. Runs in turns
-  are compared with a plain simulation, and racing runs are checked both in simulated orders and on
-  up to 256 real threads.
-- The report's figures and layout, and the command line.
+- Every core takes one step in every tick, and racing cores keep to the same tick. Runs in turns are
+  compared with a plain simulation, which also checks the order of tasks that wake together. Racing
+  runs are checked for lost, doubled and passed-over tasks, both in simulated orders and on up to
+  256 real threads.
+- The report. Its two summaries are compared with a plain count, on generated runs and on real ones.
+- The command line, the exit codes and the random tasks.
 
-That a task is never removed from an empty list, or picked before it was posted, is checked at run
-time.
+## What's checked at run time
+When cores race, a task is never removed from an empty list. In any run, a task is never picked
+before it was posted, and no count or total overflows. If one of those checks fails, the program
+stops.
