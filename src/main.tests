@@ -45,6 +45,15 @@ test "a wait is reported only if it's over --limit, even one of 0" with scenario
   })
 }
 
+test "a mean that's halfway between two tenths is rounded up" with scenarios {
+  // The task of priority 9 is picked 20 times, and waits only for the other's one run.
+  (run, mean) = each((3, "0.2"), (5, "0.3"), (7, "0.4"))
+  with_tool(() => {
+    expect run_command("--cores 1 --ticks {run + 20} 255:{run}:99 9:1:0").stdout
+      .contains("       9     20              0        {run}   {mean}\n")
+  })
+}
+
 test "with no arguments, four cores race" with scenarios {
   with_tool(() => {
     result = run_command("")
