@@ -100,6 +100,12 @@ test "a report lists just the tasks that waited too long" (
   expect rows_of(render(run_of(stays, workload), workload, limit), "Tasks that waited") == expected
 }
 
+// The mean to the nearest tenth, with a half rounded up, in whole numbers so that it's exact.
+fn mean(stays: [Stay]) -> Text {
+  tenths = (20 * stays.sum(stay => stay.waited) + stays.size) / (2 * stays.size)
+  "{tenths / 10}.{tenths % 10}"
+}
+
 test "a report has the figures of each priority that was posted" (
   levels: [Level; 4],
   stays: List<Stay>,
@@ -110,9 +116,23 @@ test "a report has the figures of each priority that was posted" (
     own = stays.filter(stay => levels[stay.task] == level)
     if own.is_empty() { continue }
     picks = own.count(stay => stay.is_picked)
-    mean = F64(own.sum(stay => stay.waited)) / F64(own.size)
-    expected.push("{level.priority} {picks} {own.size - picks} {longest(own)} {mean.to_fixed(1)}")
+    expected.push("{level.priority} {picks} {own.size - picks} {longest(own)} {mean(own)}")
   }
 
   expect rows_of(render(run_of(stays, workload), workload, 0), "Ticks waited") == expected
+}
+
+// Generated stays seldom have a mean that's near a tie, so this tries every fraction.
+test "a mean is right to the nearest tenth, whatever its fraction" {
+  whole = each(0, 2, 999)
+  for count in 1..=40 {
+    for longer in 0..count {
+      stays = List.filled_by(count, index => {
+        Stay { task: 2, waited: whole + Int(index < longer), is_picked: true }
+      })
+
+      expect rows_of(render(run_of(stays, tasks), tasks, 0), "Ticks waited")
+        == ["5 {count} 0 {longest(stays)} {mean(stays)}"]
+    }
+  }
 }

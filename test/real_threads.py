@@ -63,7 +63,7 @@ def expected_summaries(stays, ticks, limit):
     for priority, group in sorted(by_priority.items(), reverse=True):
         waits = [stay.left - stay.posted for stay in group]
         picked = sum(stay.left < ticks for stay in group)
-        mean = Decimal(sum(waits) / len(waits)).quantize(Decimal("0.1"), ROUND_HALF_UP)
+        mean = (Decimal(sum(waits)) / len(waits)).quantize(Decimal("0.1"), ROUND_HALF_UP)
         priority_rows.append([priority, picked, len(group) - picked, max(waits), mean])
 
     for task, group in sorted(by_task.items()):
