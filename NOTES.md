@@ -27,6 +27,7 @@
 - A wait runs from the post to the pick. One that's unfinished when the run ends counts up to that
   end, in the mean, in the longest wait and against the limit.
 - A wait of exactly the limit isn't over it.
+- A mean is rounded to the nearest tenth, and one that's halfway goes up.
 - Random tasks are numbered after the given ones. Each has a priority from 0 to 255, a run of 1 to 4
   ticks and a sleep of 0 to 30, which stay the same for the whole run.
 - A machine has at most 256 cores, which is as many threads as the runtime starts.

@@ -68,8 +68,9 @@ A whole run:
 - For each priority and each task, the number of picks, the number still waiting, the times over the
   limit, the total wait and the longest are exactly those of the run's recorded picks and the tasks
   left waiting. So a task is marked as having waited too long if it did, and only then, even if it
-  was never picked. Collecting those records from the cores, the mean and the printing are only
+  was never picked. Collecting those records from the cores and printing the figures are only
   tested.
+- A mean is the true mean of those waits, to the nearest tenth.
 
 ## What's only tested
 - A pick finds a priority and removes its first task as one step. Racing cores' posts and picks are

@@ -37,8 +37,7 @@ fn priority_section(measured: Waits) -> Text {
   for priority, tally in reverse measured.by_priority {
     if tally.count() == 0 { continue }
     rows.push(
-      cells([priority, tally.picked, tally.still_waiting, tally.longest])
-        + [tally.mean().to_fixed(1)]
+      cells([priority, tally.picked, tally.still_waiting, tally.longest]) + [tally.mean().text()]
     )
   }
 

@@ -3,22 +3,31 @@ import ./core { Pick }
 import ./machine { Run }
 import ./run_queue { Entry, Ticks }
 
+// A sum of waits, which may be more than any number of Ticks.
+pub type Total = Int where it >= 0
+
 // The waits of one task or one priority. A wait that hadn't ended when the run did counts for as
 // long as it had lasted, or a task that starved would seem never to have waited.
 pub data Tally {
   picked: Size = 0,
   still_waiting: Size = 0,
   over_limit: Size = 0,
-  total: Int = 0,
+  total: Total = 0,
   longest: Ticks = 0,
 }
 
 pub fn Tally.count(self) -> Int { @picked + @still_waiting }
 
-pub fn Tally.mean(self) -> F64 {
+pub type Tenths = Decimal(1)
+
+pub fn Tally.mean(self) -> Tenths {
   require @count() > 0
 
-  F64(@total) / F64(@count())
+  // It's within half a tenth of the true mean of all the waits, finished or not. A tie goes up.
+  claim (2 * result.units - 1) * (@picked + @still_waiting) <= 20 * @total
+  claim 20 * @total < (2 * result.units + 1) * (@picked + @still_waiting)
+
+  Tenths.from_ratio(@total, @count(), :half_up) else panic("a mean is at most the longest wait")
 }
 
 type Ending = picked | still_waiting
