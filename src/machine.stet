@@ -52,6 +52,8 @@ proof fn only_one_has(all: [Core], task: Int, owner: Int) {
 }
 
 fn Turns.tick(edit self, tasks: [Task], now: Ticks) {
+  // The tasks that each have their place are the whole workload.
+  proved require tasks.size == @task_count
   claim @task_count == old @task_count
 
   for edit one in @all { take_turn(edit one, edit @ready, tasks, now) }

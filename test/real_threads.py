@@ -1,6 +1,6 @@
 #!/usr/bin/env python3
-# Runs $PROGRAM on real threads, at sizes that the simulated tests can't reach, and checks each
-# report against the queue's rules.
+# Runs $PROGRAM on real threads and in turns, at sizes that the simulated tests can't reach, and
+# checks each report against the queue's rules.
 import os
 import subprocess
 from collections import defaultdict, namedtuple
@@ -75,9 +75,9 @@ def expected_summaries(stays, ticks, limit):
     return [[list(map(str, row)) for row in rows] for rows in (priority_rows, late_rows)]
 
 
-def check(cores, task_count, ticks, limit):
+def check(cores, task_count, ticks, limit, options=()):
     task_table, *pick_tables, priority_table, late_table = read_tables(
-        "--cores", cores, "--random", task_count, "--ticks", ticks, "--limit", limit
+        "--cores", cores, "--random", task_count, "--ticks", ticks, "--limit", limit, *options
     )
     assert (len(task_table), len(pick_tables)) == (task_count, cores)
     tasks = [Task(*map(int, row[1:])) for row in task_table]
@@ -89,3 +89,4 @@ def check(cores, task_count, ticks, limit):
 check(cores=4, task_count=24, ticks=10_000, limit=10)
 check(cores=256, task_count=1500, ticks=100, limit=5)
 check(cores=8, task_count=20_000, ticks=100, limit=50)
+check(cores=8, task_count=20_000, ticks=100, limit=50, options=["--in-turns"])
