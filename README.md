@@ -59,7 +59,8 @@ A core's tick, whatever the other cores do:
 - It loses no task and doubles none. The core gives up just the tasks that it posts, and gains just
   the one that it picks.
 - A task runs and sleeps for just as long as it asks, and is then posted at its own priority.
-- The core picks exactly when it's free, and runs and records the task that it picked.
+- The core picks exactly when it's free, and only after it has posted the tasks that woke on it. It
+  runs and records the task that it picked.
 
 A whole run:
 - With `--in-turns`, each task is in exactly one place after every tick: running on one core, asleep

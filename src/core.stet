@@ -99,6 +99,9 @@ pub fn Core.step(edit self, tasks: [Task], now: Ticks) {
     shared_queue.pick.calls.size == Int(not (old self).is_busy(now))
   }
 
+  // It doesn't pick while holding back a task that woke on it, which might be more urgent.
+  claim before Ready.post(_) { shared_queue.pick never called }
+
   // It runs and records the task that it picked, and no other.
   claim if succeeds {
     if last shared_queue.pick returned some(entry) {
