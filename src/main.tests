@@ -1,4 +1,5 @@
 // These tests run the real main on a simulated machine.
+import tasks
 import server/scenarios { CommandResult, run_command, start_command }
 
 fn with_tool(scene: fn()) { scenarios.run(main, autostart: false, scene) }
@@ -94,5 +95,14 @@ test "a reader that goes away ends the tool with 141" with scenarios {
     process = start_command("--in-turns")
     process.close_output()
     expect process.wait_for_exit(1m) == 141
+  })
+}
+
+fn canceled_main() -> u8 { tasks.limit_waits(0s, () => main()) }
+
+test "a race that's canceled says so, and prints no report of part of a run" with scenarios {
+  scenarios.run(canceled_main, autostart: false, () => {
+    expect run_command("--cores 3")
+      == CommandResult { exit_code: 1, stderr: "runqueue: the run was canceled\n" }
   })
 }
