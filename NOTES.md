@@ -1,6 +1,16 @@
 # Notes
 
 ## Open questions
+- **Should a pick see every task that wakes in its tick?** Today a core picks from what has been
+  posted so far, since SPEC.md has cores post and pick at once. So in
+  `--cores 2 --ticks 100 1:100:0 255:100:0 1:100:0 255:100:0`, core 0 usually picks a task of
+  priority 1 just before core 1 posts two of 255, and with `--in-turns` it always does. One of those
+  then waits for the whole run, and the report, which shows only ticks, looks as if rule 1 was
+  broken. The alternative is for all cores to post before any picks. Then a post would never race
+  with a pick.
+- **Should a run's size be limited?** SPEC.md gives no limit, so `--random` and `--ticks` accept more
+  than fits in memory, and such a run ends with no report. The alternative is to refuse it at the
+  start, above limits of the owner's choosing.
 - **What does "break" mean in SPEC.md?** It's taken to mean starving tasks with a workload of one's
   own, or editing the source. No option makes the queue itself faulty, as that would break the rules
   below.
@@ -31,5 +41,6 @@
 - Random tasks are numbered after the given ones. Each has a priority from 0 to 255, a run of 1 to 4
   ticks and a sleep of 0 to 30, which stay the same for the whole run.
 - A machine has at most 256 cores, which is as many threads as the runtime starts.
-- The exit code is 0 even if tasks waited too long, 1 if the report couldn't be written, and 2 for a
-  bad command line.
+- The exit code is 0 even if tasks waited too long, 1 if the report couldn't be written, 2 for a bad
+  command line, and 141 if the report's reader went away. It's 102 if the system refuses memory, a
+  thread or an open file.

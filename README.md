@@ -40,6 +40,10 @@ Each core is a thread. The cores keep to the same tick, but race for the queue w
 runs may differ. With `--in-turns` they go in order, and a run always repeats. Every pick is kept
 until the report is printed, which takes about 2 GB for ten million ticks of the default machine.
 
+Racing is slow with many more cores than the computer has: on four CPUs, a tick of 256 cores takes
+about 5 ms, a hundred times as long as in turns. Each racing core also needs two open files, so
+`ulimit -n` has to allow for them.
+
 The queue is in src/bitmap.stet and src/run_queue.stet, its lock is in src/shared_queue.stet, and a
 core's tick is in src/core.stet.
 
