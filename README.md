@@ -37,8 +37,26 @@ urgent tasks that never sleep starve a third:
        2         5      1        8           no
 
 Each core is a thread. The cores keep to the same tick, but race for the queue within it, so two
-runs may differ. With `--in-turns` they go in order, and a run always repeats. Every pick is kept
-until the report is printed, which takes about 2 GB for ten million ticks of the default machine.
+runs may differ. With `--in-turns` a run always repeats, and can be worked out by hand. Its ticks
+have two rounds:
+
+1. Each core, from core 0 up, lets its task yield if it's due, and posts the tasks that wake on it,
+   by their numbers. Task n first wakes on core n modulo the number of cores, and after that on the
+   core that last ran it.
+2. Each free core, from core 0 up, picks.
+
+Racing cores don't wait for each other's posts, so one may pick just before another posts something
+more urgent. Take this run:
+
+    out/runqueue --cores 2 --ticks 100 1:100:0 255:100:0 1:100:0 255:100:0
+
+Both tasks of priority 1 wake on core 0, and both of 255 on core 1. If core 0 picks before core 1
+has posted, it gets priority 1, the most urgent in the queue at that moment. Nothing preempts that
+task, so one of 255 waits for the whole run. That's the race, and not a bug in the queue, though the
+report shows both the post and the pick at tick 0. With `--in-turns`, both cores pick a task of 255.
+
+Every pick is kept until the report is printed, which takes about 2 GB for ten million ticks of the
+default machine.
 
 Racing is slow with many more cores than the computer has: on four CPUs, a tick of 256 cores takes
 about 5 ms, a hundred times as long as in turns. Each racing core also needs two open files, so

@@ -115,8 +115,18 @@ pub fn Core.step(edit self, tasks: [Task], now: Ticks) {
     }
   }
 
+  @post_due_tasks(tasks, now)
+  @pick_if_free(tasks, now)
+}
+
+// The first half of a step.
+pub fn Core.post_due_tasks(edit self, tasks: [Task], now: Ticks) {
   @yield_if_due(tasks, now)
   @wake_due_tasks(tasks, now)
+}
+
+// The second half of a step.
+pub fn Core.pick_if_free(edit self, tasks: [Task], now: Ticks) {
   if @running is none and shared_queue.pick() is some(entry) {
     @running = Timer { task: entry.task, due: now + tasks[entry.task].run }
     @picks.push(Pick { entry, at: now })

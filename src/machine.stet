@@ -14,7 +14,8 @@ pub data Machine { core_count: CoreCount, tasks: List<Task>, ticks: Ticks }
 // `picks` has a list for each core, and `waiting` is what was left in the queue after `ticks`.
 pub data Run { picks: List<List<Pick>>, waiting: List<Entry>, ticks: Ticks }
 
-// In each tick the cores take turns, from core 0 up, so a run always has the same result.
+// In each tick the cores take turns to post, and then take turns to pick, each time from core 0 up.
+// So a pick sees every task of its tick, and a run always has the same result.
 pub fn Machine.run_in_turns(self) -> Run {
   var turns = Turns.new(@core_count, @tasks.size)
   for now in 0..@ticks { turns.tick(@tasks, now) }
@@ -56,16 +57,26 @@ fn Turns.tick(edit self, tasks: [Task], now: Ticks) {
   proved require tasks.size == @task_count
   claim @task_count == old @task_count
 
-  for edit one in @all { take_turn(edit one, edit @ready, tasks, now) }
+  for edit one in @all { post_in_turn(edit one, edit @ready, tasks, now) }
+  for edit one in @all { pick_in_turn(edit one, edit @ready, tasks, now) }
 }
 
-fn take_turn(edit one: Core, edit ready: Unshared, tasks: [Task], now: Ticks) {
+fn post_in_turn(edit one: Core, edit ready: Unshared, tasks: [Task], now: Ticks) {
   claim every task: Size {
     one.copies_of(task) + ready.queue.copies_of(task)
       == (old one).copies_of(task) + (old ready).queue.copies_of(task)
   }
 
-  with Ready = edit ready { one.step(tasks, now) }
+  with Ready = edit ready { one.post_due_tasks(tasks, now) }
+}
+
+fn pick_in_turn(edit one: Core, edit ready: Unshared, tasks: [Task], now: Ticks) {
+  claim every task: Size {
+    one.copies_of(task) + ready.queue.copies_of(task)
+      == (old one).copies_of(task) + (old ready).queue.copies_of(task)
+  }
+
+  with Ready = edit ready { one.pick_if_free(tasks, now) }
 }
 
 // Each core has a thread of its own. Within a tick they race, so two runs may differ.

@@ -24,7 +24,9 @@ fn plain_run(machine: Machine) -> Run {
           queue.post(Entry { task, priority: details.priority, posted_at: now })
         }
       }
+    }
 
+    for number in 0..machine.core_count {
       if picks[number].any(pick => now < pick.at + machine.tasks[pick.entry.task].run) { continue }
       entry = queue.pick() else continue
       picks[number].push(Pick { entry, at: now })
@@ -71,10 +73,14 @@ fn expect_no_task_lost_or_doubled(machine: Machine, run: Run) {
 }
 
 // Whichever way a tick's races went, a task that waited through all of it was there for each pick.
-fn expect_no_task_passed_over(machine: Machine, run: Run) {
+// In turns, so was one that was posted in that tick.
+fn expect_no_task_passed_over(machine: Machine, run: Run, in_turns: Bool) {
   stays = run.picks.flatten() + run.waiting.map(entry => Pick { entry, at: run.ticks })
   for now in 0..run.ticks {
-    passed_over = stays.filter(stay => stay.entry.posted_at < now < stay.at).map(stay => stay.entry)
+    posted_by = if in_turns { now } else { now - 1 }
+    passed_over = stays
+      .filter(stay => stay.entry.posted_at <= posted_by and now < stay.at)
+      .map(stay => stay.entry)
     for picks in run.picks {
       running = picks.filter(pick => pick.at <= now < pick.at + machine.tasks[pick.entry.task].run)
       expect running.size == 1 or (running.is_empty() and passed_over.is_empty())
@@ -87,10 +93,17 @@ fn expect_no_task_passed_over(machine: Machine, run: Run) {
   }
 }
 
+test "cores in turns lose no task, and pass none over" (core_count: Few, tasks: SmallTasks) {
+  machine = small_machine(core_count, tasks, 30)
+  run = machine.run_in_turns()
+  expect_no_task_lost_or_doubled(machine, run)
+  expect_no_task_passed_over(machine, run, in_turns: true)
+}
+
 fn check_parallel_run(machine: Machine) {
   run = simulate(only: [], () => machine.run_in_parallel())
   expect_no_task_lost_or_doubled(machine, run)
-  expect_no_task_passed_over(machine, run)
+  expect_no_task_passed_over(machine, run, in_turns: false)
 }
 
 test "racing cores lose no task, and pass none over" (core_count: Few, tasks: SmallTasks) {

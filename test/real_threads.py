@@ -38,8 +38,8 @@ def find_stays(tasks, pick_tables, ticks):
     return picks + [Stay(n, tasks[n].priority, at, ticks) for n, at in enumerate(wakes) if at < ticks]
 
 
-def check_order(stays, ticks):
-    """Checks that no pick passed over a better task that was posted in an earlier tick."""
+def check_order(stays, ticks, in_turns):
+    """Checks that no pick passed over a better task of an earlier tick, or in turns, of its own."""
     def rank(stay):
         return -stay.priority, stay.posted
 
@@ -49,7 +49,7 @@ def check_order(stays, ticks):
             worst_pick[stay.left] = max(rank(stay), worst_pick.get(stay.left, rank(stay)))
 
     for stay in stays:
-        for tick in range(stay.posted + 1, stay.left):
+        for tick in range(stay.posted if in_turns else stay.posted + 1, stay.left):
             assert worst_pick.get(tick, rank(stay)) <= rank(stay), f"{stay} was passed over at {tick}"
 
 
@@ -82,7 +82,7 @@ def check(cores, task_count, ticks, limit, options=()):
     assert (len(task_table), len(pick_tables)) == (task_count, cores)
     tasks = [Task(*map(int, row[1:])) for row in task_table]
     stays = find_stays(tasks, pick_tables, ticks)
-    check_order(stays, ticks)
+    check_order(stays, ticks, "--in-turns" in options)
     assert [priority_table, late_table] == expected_summaries(stays, ticks, limit)
 
 
@@ -90,3 +90,4 @@ check(cores=4, task_count=24, ticks=10_000, limit=10)
 check(cores=256, task_count=1500, ticks=100, limit=5)
 check(cores=8, task_count=20_000, ticks=100, limit=50)
 check(cores=8, task_count=20_000, ticks=100, limit=50, options=["--in-turns"])
+check(cores=8, task_count=60, ticks=1000, limit=50, options=["--in-turns"])
