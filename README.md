@@ -55,12 +55,14 @@ has posted, it gets priority 1, the most urgent in the queue at that moment. Not
 task, so one of 255 waits for the whole run. That's the race, and not a bug in the queue, though the
 report shows both the post and the pick at tick 0. With `--in-turns`, both cores pick a task of 255.
 
-Every pick is kept until the report is printed, which takes about 2 GB for ten million ticks of the
-default machine.
+A run may have at most 1000000 tasks, given and random together, and its cores times its ticks may
+come to at most 10000000. A larger one is refused at the start, with exit code 2. Every pick is kept
+until the report is printed, so the largest run, in which one core picks in each of ten million
+ticks, needs about 3 GB of memory.
 
 Racing is slow with many more cores than the computer has: on four CPUs, a tick of 256 cores takes
-about 5 ms, a hundred times as long as in turns. Each racing core also needs two open files, so
-`ulimit -n` has to allow for them.
+about 5 ms, a hundred times as long as in turns, so their longest run takes over three minutes. Each
+racing core also needs two open files, so `ulimit -n` has to allow for them.
 
 The queue is in src/bitmap.stet and src/run_queue.stet, its lock is in src/shared_queue.stet, and a
 core's tick is in src/core.stet.

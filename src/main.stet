@@ -13,7 +13,12 @@ import ./workload { Span, Task }
 // No task leaves the queue except by a pick.
 claim never uses Ready.remove_first except [shared_queue.pick]
 
+const max_tasks = 1_000_000
+const max_core_ticks = 10_000_000  // cores times ticks
+
 // Simulates cores that share a run queue, and reports how long tasks waited.
+// A run may have at most 1000000 tasks, given and random together.
+// Its cores times its ticks may be at most 10000000.
 data Options {
   tasks: List<Task>,     // PRIORITY:RUN:SLEEP, such as 255:2:10. Priority 255 is the most urgent
   cores: CoreCount = 4,  // how many cores the machine has
@@ -28,11 +33,39 @@ Options is cli.Cli { tasks as "TASK" }
 
 fn Options.machine(self) -> Machine {
   random_count = @random else if @tasks.is_empty() { 5 * @cores } else { 0 }
+  if @tasks.size + random_count > max_tasks {
+    fail cli.invalid(
+      "runqueue",
+      "too many tasks: given and random may add up to at most {max_tasks}",
+    )
+  }
+
+  // This divides, since the product could overflow.
+  if @ticks > max_core_ticks / @cores {
+    fail cli.invalid(
+      "runqueue",
+      "too many ticks: cores times ticks may be at most {max_core_ticks}",
+    )
+  }
+
   Machine {
     core_count: @cores,
     tasks: @tasks + workload.generate(random_count, @seed),
     ticks: @ticks,
   }
+}
+
+// A number that's too large even for its option's type never gets as far as `machine`, and cli's
+// own message for it gives no limit.
+fn with_limit(take error: cli.Error) -> cli.Error {
+  message: LogLine = match (error.reason, error.name.unquoted()) {
+    (:invalid, "--random") => "--random must be at least 0, and a run has at most {max_tasks} tasks"
+    (:invalid, "--ticks") =>
+      "--ticks must be at least 1, and cores times ticks at most {max_core_ticks}"
+    else => return error
+  }
+
+  cli.invalid("runqueue", message)
 }
 
 spec fn was_asked_for(in_turns: Bool) -> Bool {
@@ -44,8 +77,8 @@ fn main() -> u8 {
   claim before Machine.run_in_turns(_) { was_asked_for(in_turns: true) }
   claim before Machine.run_in_parallel(_) { was_asked_for(in_turns: false) }
 
-  options = cli.read<Options>("runqueue") catch e { return cli.report(e) }
-  simulated = options.machine()
+  options = cli.read<Options>("runqueue") catch e { return cli.report(with_limit(e)) }
+  simulated = options.machine() catch e { return cli.report(e) }
   run = if options.in_turns {
     simulated.run_in_turns()
   } else {

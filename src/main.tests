@@ -209,9 +209,11 @@ test "with no arguments, four cores race" with scenarios {
   })
 }
 
-fn tasks_for(arguments: Str) -> List<Task> {
-  cli.parse<Options>("runqueue", arguments.words().list()).machine().tasks
+fn machine_for(arguments: Str) -> Machine {
+  cli.parse<Options>("runqueue", arguments.words().list()).machine()
 }
+
+fn tasks_for(arguments: Str) -> List<Task> { machine_for(arguments).tasks }
 
 test "random tasks are the default, and come after the given ones" {
   given = Task { priority: 9, run: 1, sleep: 0 }
@@ -226,6 +228,7 @@ test "a value out of range is refused by name" with scenarios {
     ("--cores 0", "--cores"),
     ("--cores 257", "--cores"),
     ("--ticks 0", "--ticks must be at least 1"),
+    ("--ticks many", "--ticks has to be an integer"),
     ("--limit -1", "--limit"),
     ("--random -1", "--random"),
     ("256:1:0", "PRIORITY:RUN:SLEEP"),
@@ -234,6 +237,49 @@ test "a value out of range is refused by name" with scenarios {
   with_tool(() => {
     result = run_command(arguments)
     expect result.exit_code == 2 and result.stdout == "" and result.stderr.contains(name)
+  })
+}
+
+test "a run that's too large is refused in one line, which gives the limit" with scenarios {
+  too_many_tasks = "too many tasks: given and random may add up to at most 1000000"
+  too_many_ticks = "too many ticks: cores times ticks may be at most 10000000"
+  random_range = "--random must be at least 0, and a run has at most 1000000 tasks"
+  ticks_range = "--ticks must be at least 1, and cores times ticks at most 10000000"
+  (arguments, message) = each(
+    ("--random 1000001", too_many_tasks),
+    ("--random 1000000 5:1:0", too_many_tasks),
+    ("--random 10000000000", too_many_tasks),
+    ("--random 72057594037927936 5:1:0", too_many_tasks),
+    ("--random 72057594037927937", random_range),
+    ("--random 99999999999999999999", random_range),
+    ("--cores 1 --ticks 10000001", too_many_ticks),
+    ("--cores 3 --ticks 3333334", too_many_ticks),
+    ("--cores 4 --ticks 2500001 5:1:0", too_many_ticks),
+    ("--cores 256 --ticks 72057594037927936", too_many_ticks),
+    ("--ticks 72057594037927937", ticks_range),
+    ("--ticks=99999999999999999999", ticks_range),
+    ("--random 1000001 --ticks 10000001", too_many_tasks),
+  )
+
+  mode = each("", " --in-turns")
+  with_tool(() => {
+    expect run_command("{arguments}{mode}")
+      == CommandResult { exit_code: 2, stderr: "runqueue: {message} (see --help)\n" }
+  })
+}
+
+test "a run of exactly a limit is allowed" {
+  expect tasks_for("--random 999999 5:1:0").size == 1_000_000
+  for (cores, ticks) in [(1, 10_000_000), (3, 3_333_333), (4, 2_500_000), (256, 39_062)] {
+    expect machine_for("--cores {cores} --ticks {ticks}").ticks == ticks
+  }
+}
+
+test "the help gives both limits" with scenarios {
+  with_tool(() => {
+    help = run_command("--help").stdout
+    expect help.contains("at most {max_tasks} tasks")
+    expect help.contains("cores times its ticks may be at most {max_core_ticks}.")
   })
 }
 

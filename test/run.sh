@@ -29,6 +29,34 @@ cmp first out
 # The longest run and sleep don't overflow.
 expect_exit 0 "$PROGRAM" 0:72057594037927936:0 255:1:72057594037927936
 
+# A run may have exactly as many ticks as the limit.
+expect_exit 0 "$PROGRAM" --cores 1 --ticks 10000000 --in-turns 5:10000000:0
+cmp out - <<'END'
+Tasks:
+task  priority       run  sleep
+   0         5  10000000      0
+
+Picks of core 0:
+tick  task  priority  waited
+   0     0         5       0
+
+Ticks waited at each priority:
+priority  picks  still waiting  longest  mean
+       5      1              0        0   0.0
+
+Tasks that waited longer than 10 ticks: none
+END
+
+# The most picks, which takes the most memory.
+expect_exit 0 "$PROGRAM" --cores 1 --ticks 10000000 255:1:0
+tail -n 4 out > end
+expect_text end '     255  10000000              0        0   0.0'
+
+# Both limits at once.
+expect_exit 0 "$PROGRAM" --cores 250 --ticks 40000 --random 999999 --in-turns 0:1:0
+grep -F '     0         0  ' out > end
+expect_text end '     0         0      1    40000           no'
+
 # A report that couldn't be written mustn't pass for one in which no task waited too long.
 if [ -e /dev/full ]; then
   expect_exit 1 sh -c '"$PROGRAM" > /dev/full'
