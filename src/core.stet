@@ -32,6 +32,42 @@ spec fn Core.starts_sleep(self, timer: Timer, tasks: [Task], now: Int) -> Bool {
     and timer.due == now + details.sleep
 }
 
+// No task is left asleep, or running, once its time is up. A task that has yielded since `earlier`
+// sleeps for as long as it asks, and no task has woken early.
+pub spec fn Core.has_kept_time(self, earlier: Core, tasks: [Task], now: Int) -> Bool {
+  (every timer in @sleeping.items() { timer.due > now })
+    and (@running is none or @is_busy(now))
+    and every timer: Timer {
+      if timer.due > now {
+        @sleeping.items().count_of(timer)
+          == earlier.sleeping.items().count_of(timer) + Int(earlier.starts_sleep(timer, tasks, now))
+      }
+    }
+}
+
+// Since `earlier`, a busy core has kept its task, and a free one has started one task or is idle.
+pub spec fn Core.has_picked_only_if_free(self, earlier: Core, tasks: [Task], now: Int) -> Bool {
+  if earlier.is_busy(now) {
+    @running == earlier.running and @picks == earlier.picks
+  } else if @running is none {
+    @picks == earlier.picks
+  } else {
+    @picks.last() is some(pick) and @has_started(pick.entry, earlier, tasks, now)
+  }
+}
+
+// The core runs this task for as long as it asks, and has recorded just that pick since `earlier`.
+spec fn Core.has_started(self, entry: Entry, earlier: Core, tasks: [Task], now: Int) -> Bool {
+  @running is some(timer)
+    and timer.task == entry.task
+    and tasks.get(entry.task) is some(details)
+    and timer.due == now + details.run
+    and @picks.last() is some(pick)
+    and pick.entry == entry
+    and pick.at == now
+    and @picks == earlier.picks + [pick]
+}
+
 spec fn times_posted(task: Int) -> Int {
   Ready.post.calls.count(call => call.args.entry.task == task)
 }
@@ -67,6 +103,7 @@ pub fn Core.new(number: Size, core_count: Size, task_count: Size) -> Core {
   Core { sleeping }
 }
 
+// A core's tick in a race. In turns, its two halves are called in separate rounds.
 // No other core may have begun a later tick, or a task could be picked before it was posted.
 pub fn Core.step(edit self, tasks: [Task], now: Ticks) {
   // No task is lost or doubled, whatever the other cores do: the core gives up just the tasks that
@@ -77,17 +114,7 @@ pub fn Core.step(edit self, tasks: [Task], now: Ticks) {
     }
   }
 
-  // Nor is a task left asleep, or running, once its time is up.
-  claim every timer in @sleeping.items() { timer.due > now }
-  claim if @running is some(timer) { timer.due > now }
-
-  // A task that yields sleeps for as long as it asks, and no task wakes early.
-  claim every timer: Timer {
-    if timer.due > now {
-      @sleeping.items().count_of(timer)
-        == (old @sleeping).items().count_of(timer) + Int((old self).starts_sleep(timer, tasks, now))
-    }
-  }
+  claim @has_kept_time(old self, tasks, now)
 
   // A task is posted at its own priority, and its wait starts now.
   claim before Ready.post(entry) {
@@ -105,10 +132,7 @@ pub fn Core.step(edit self, tasks: [Task], now: Ticks) {
   // It runs and records the task that it picked, and no other.
   claim if succeeds {
     if last shared_queue.pick returned some(entry) {
-      @running is some(timer)
-        and timer.task == entry.task
-        and timer.due == now + tasks[entry.task].run
-        and @picks == old @picks + [Pick { entry, at: now }]
+      @has_started(entry, old self, tasks, now)
     } else {
       @running == (if (old self).is_busy(now) { old @running } else { none })
         and @picks == old @picks
@@ -121,12 +145,31 @@ pub fn Core.step(edit self, tasks: [Task], now: Ticks) {
 
 // The first half of a step.
 pub fn Core.post_due_tasks(edit self, tasks: [Task], now: Ticks) {
+  claim @has_kept_time(old self, tasks, now)
+  claim @running == if (old self).is_busy(now) { old @running } else { none }
+  claim @picks == old @picks
+  claim shared_queue.pick never called
+  claim before Ready.post(entry) {
+    entry.posted_at == now and tasks.get(entry.task)?.priority == entry.priority
+  }
+
   @yield_if_due(tasks, now)
   @wake_due_tasks(tasks, now)
 }
 
 // The second half of a step.
 pub fn Core.pick_if_free(edit self, tasks: [Task], now: Ticks) {
+  claim Ready.post never called
+  claim @sleeping.items() == (old @sleeping).items()
+  claim if succeeds { shared_queue.pick.calls.size == Int(old @running is none) }
+  claim if succeeds {
+    if last shared_queue.pick returned some(entry) {
+      @has_started(entry, old self, tasks, now)
+    } else {
+      @running == old @running and @picks == old @picks
+    }
+  }
+
   if @running is none and shared_queue.pick() is some(entry) {
     @running = Timer { task: entry.task, due: now + tasks[entry.task].run }
     @picks.push(Pick { entry, at: now })

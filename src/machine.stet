@@ -57,6 +57,13 @@ fn Turns.tick(edit self, tasks: [Task], now: Ticks) {
   proved require tasks.size == @task_count
   claim @task_count == old @task_count
 
+  // Every core takes both halves of its step.
+  claim @all.size == (old @all).size
+  claim every number, one in @all {
+    one.has_kept_time((old @all)[number], tasks, now)
+      and one.has_picked_only_if_free((old @all)[number], tasks, now)
+  }
+
   for edit one in @all { post_in_turn(edit one, edit @ready, tasks, now) }
   for edit one in @all { pick_in_turn(edit one, edit @ready, tasks, now) }
 }
