@@ -88,8 +88,11 @@ A core's tick, whatever the other cores do:
 
 A whole run:
 - With `--in-turns`, each task is in exactly one place after every tick: running on one core, asleep
-  on one, or once in the queue. For racing cores, the proofs stop at one core's tick and one call of
-  the queue, and the whole run is only tested.
+  on one, or once in the queue.
+- With `--in-turns`, no task is picked in a tick while a more urgent one is left waiting at the end
+  of that tick, and no core ends a tick idle while a task is waiting.
+- For racing cores, the proofs stop at one core's tick and one call of the queue, and the whole run
+  is only tested.
 - For each priority and each task, the number of picks, the number still waiting, the times over the
   limit, the total wait and the longest are exactly those of the run's recorded picks and the tasks
   left waiting. So a task is marked as having waited too long if it did, and only then, even if it
@@ -101,9 +104,9 @@ A whole run:
 - A pick finds a priority and removes its first task as one step. Racing cores' posts and picks are
   checked to fit some sequential order, with the bits matching the lists at every step.
 - Every core takes one step in every tick, and racing cores keep to the same tick. Runs in turns are
-  compared with a plain simulation, which also checks the order of tasks that wake together. Racing
-  runs are checked for lost, doubled and passed-over tasks, both in simulated orders and on up to
-  256 real threads.
+  compared with a plain simulation, which also checks the order of the cores in each round, and of
+  tasks that wake together. Racing runs are checked for lost, doubled and passed-over tasks, both in
+  simulated orders and on up to 256 real threads.
 - The report. Its two summaries are compared with a plain count, on generated runs and on real ones.
 - The command line, the exit codes and the random tasks.
 

@@ -22,6 +22,8 @@ pub spec fn Core.copies_of(self, task: Int) -> Int {
     + @sleeping.items().count(timer => timer.task == task)
 }
 
+pub spec fn Core.is_idle(self) -> Bool { @running is none }
+
 spec fn Core.is_busy(self, now: Int) -> Bool { @running is some(timer) and now < timer.due }
 
 spec fn Core.starts_sleep(self, timer: Timer, tasks: [Task], now: Int) -> Bool {

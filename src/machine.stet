@@ -1,5 +1,6 @@
 // Runs a workload on several cores that share one run queue.
 import cores
+import ./bitmap { Priority }
 import ./core { Core, Pick }
 import ./lockstep { Barrier, Lockstep }
 import ./run_queue { Entry, RunQueue, Ticks }
@@ -52,6 +53,17 @@ proof fn only_one_has(all: [Core], task: Int, owner: Int) {
     == if 0 <= owner < all.size { all[owner].copies_of(task) } else { 0 }
 }
 
+// If any task is waiting, the core isn't idle, and none of its picks from number `first_pick` on is
+// less urgent than that task.
+spec fn passed_none_over(one: Core, first_pick: Int, queue: RunQueue) -> Bool {
+  every priority: Priority {
+    if not queue.lists[priority].is_empty() {
+      not one.is_idle()
+        and every index, pick in one.picks { index < first_pick or priority <= pick.entry.priority }
+    }
+  }
+}
+
 fn Turns.tick(edit self, tasks: [Task], now: Ticks) {
   // The tasks that each have their place are the whole workload.
   proved require tasks.size == @task_count
@@ -64,8 +76,20 @@ fn Turns.tick(edit self, tasks: [Task], now: Ticks) {
       and one.has_picked_only_if_free((old @all)[number], tasks, now)
   }
 
+  // No task is left waiting while a core is idle, or after a less urgent one was picked in this
+  // tick.
+  claim every number, one in @all {
+    passed_none_over(one, (old @all)[number].picks.size, @ready.queue)
+  }
+
   for edit one in @all { post_in_turn(edit one, edit @ready, tasks, now) }
-  for edit one in @all { pick_in_turn(edit one, edit @ready, tasks, now) }
+  for at, edit one in @all {
+    invariant every number in 0..at {
+      passed_none_over(@all[number], (old @all)[number].picks.size, @ready.queue)
+    }
+
+    pick_in_turn(edit one, edit @ready, tasks, now)
+  }
 }
 
 fn post_in_turn(edit one: Core, edit ready: Unshared, tasks: [Task], now: Ticks) {
@@ -81,6 +105,13 @@ fn pick_in_turn(edit one: Core, edit ready: Unshared, tasks: [Task], now: Ticks)
   claim every task: Size {
     one.copies_of(task) + ready.queue.copies_of(task)
       == (old one).copies_of(task) + (old ready).queue.copies_of(task)
+  }
+
+  claim passed_none_over(one, (old one).picks.size, ready.queue)
+
+  // The queue only shrinks, so a later core's pick can't undo that.
+  claim every priority: Priority {
+    ready.queue.lists[priority].size <= (old ready).queue.lists[priority].size
   }
 
   with Ready = edit ready { one.pick_if_free(tasks, now) }
