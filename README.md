@@ -87,6 +87,8 @@ A core's tick, whatever the other cores do:
   runs and records the task that it picked.
 
 A whole run:
+- It never starts with more tasks, or more cores times ticks, than the limits allow, and the check
+  of its size refuses nothing within them. Reading the numbers from the command line is only tested.
 - With `--in-turns`, each task is in exactly one place after every tick: running on one core, asleep
   on one, or once in the queue.
 - With `--in-turns`, no task is picked in a tick while a more urgent one is left waiting at the end

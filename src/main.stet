@@ -31,7 +31,24 @@ data Options {
 
 Options is cli.Cli { tasks as "TASK" }
 
+spec fn Options.task_count(self) -> Int {
+  if @random is none and @tasks.is_empty() { 5 * @cores } else { @tasks.size + (@random else 0) }
+}
+
+spec fn is_within_limits(task_count: Int, cores: Int, ticks: Int) -> Bool {
+  task_count <= 1_000_000 and cores * ticks <= 10_000_000
+}
+
 fn Options.machine(self) -> Machine {
+  // A run is refused just if it's too large, and never cut down to fit.
+  claim succeeds == is_within_limits(@task_count(), @cores, @ticks)
+  claim if succeeds {
+    result.tasks.size == @task_count() and result.core_count == @cores and result.ticks == @ticks
+  }
+
+  // The refusal comes before any memory is taken for the tasks.
+  claim before workload.generate(count, _) { is_within_limits(count, @cores, @ticks) }
+
   random_count = @random else if @tasks.is_empty() { 5 * @cores } else { 0 }
   if @tasks.size + random_count > max_tasks {
     fail cli.invalid(
@@ -76,6 +93,15 @@ fn main() -> u8 {
   // The cores race unless --in-turns is given. A test can't tell, since a race may go in turns.
   claim before Machine.run_in_turns(_) { was_asked_for(in_turns: true) }
   claim before Machine.run_in_parallel(_) { was_asked_for(in_turns: false) }
+
+  // No run that's too large is started.
+  claim before Machine.run_in_turns(started) {
+    is_within_limits(started.tasks.size, started.core_count, started.ticks)
+  }
+
+  claim before Machine.run_in_parallel(started) {
+    is_within_limits(started.tasks.size, started.core_count, started.ticks)
+  }
 
   options = cli.read<Options>("runqueue") catch e { return cli.report(with_limit(e)) }
   simulated = options.machine() catch e { return cli.report(e) }
