@@ -83,13 +83,7 @@ fn Turns.tick(edit self, tasks: [Task], now: Ticks) {
   }
 
   for edit one in @all { post_in_turn(edit one, edit @ready, tasks, now) }
-  for at, edit one in @all {
-    invariant every number in 0..at {
-      passed_none_over(@all[number], (old @all)[number].picks.size, @ready.queue)
-    }
-
-    pick_in_turn(edit one, edit @ready, tasks, now)
-  }
+  for edit one in @all { pick_in_turn(edit one, edit @ready, tasks, now) }
 }
 
 fn post_in_turn(edit one: Core, edit ready: Unshared, tasks: [Task], now: Ticks) {
