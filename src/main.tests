@@ -241,6 +241,9 @@ test "a value out of range is refused by name" with scenarios {
 }
 
 test "a run that's too large is refused in one line, which gives the limit" with scenarios {
+  // Damaging these numbers can give a run that's allowed, and too large to simulate quickly.
+  run_as_written()
+
   too_many_tasks = "too many tasks: given and random may add up to at most 1000000"
   too_many_ticks = "too many ticks: cores times ticks may be at most 10000000"
   random_range = "--random must be at least 0, and a run has at most 1000000 tasks"
