@@ -16,14 +16,9 @@
 ## Other rules
 - In each tick, a core lets its task yield if it's due, posts the tasks that wake on it, and then
   picks if it's free. So a task with no sleep goes to the back of its list before the next pick.
-- In turns, a tick has two rounds. First each core, from core 0 up, lets its task yield and posts.
-  Then each free core, from core 0 up, picks.
 - A running task is never preempted, and a waiting task's priority never rises.
-- Every task first wakes at tick 0, task n on core n modulo the number of cores. After that it wakes
-  on the core that last ran it. Tasks that wake together on one core are posted by their numbers.
-  Any core may pick them.
-- A racing core picks from what has been posted so far, so it may miss a task that another core
-  posts later in the same tick.
+- Every task first wakes at tick 0. Racing or in turns, tasks wake on the cores and in the order that
+  README.md gives for turns, and any core may pick them.
 - To "break" the queue is to starve tasks with a workload, or to edit the source. No option makes
   the queue faulty.
 - A wait runs from the post to the pick. One that's unfinished when the run ends counts up to that
@@ -33,9 +28,8 @@
 - Random tasks are numbered after the given ones. Each has a priority from 0 to 255, a run of 1 to 4
   ticks and a sleep of 0 to 30, which stay the same for the whole run.
 - A machine has at most 256 cores, which is as many threads as the runtime starts.
-- A run, racing or in turns, has at most 1000000 tasks, given and random together, and its cores
-  times its ticks come to at most 10000000. A larger one is a bad command line. It's refused at the
-  start, with one line on standard error that says what was too large and gives the limit.
+- A run that's too large prints nothing but one line on standard error, which says what was too
+  large and gives the limit. If it's over both limits, the line names just one.
 - The exit code is 0 even if tasks waited too long, 1 if the report couldn't be written, 2 for a bad
   command line, and 141 if the report's reader went away. It's 102 if the system refuses memory, a
   thread or an open file.
