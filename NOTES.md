@@ -12,11 +12,27 @@
    tick.
 8. In turns, no core ends a tick idle while a task is waiting.
 9. In turns, each task is in exactly one place after every tick.
+10. However often it's interrupted, and on whichever cores, a task runs for exactly its RUN ticks
+    between waking and yielding, and never for more than a slice after one pick.
+11. In turns with `--preempt`, no tick ends with a waiting task more urgent than a running one.
 
 ## Other rules
-- In each tick, a core lets its task yield if it's due, posts the tasks that wake on it, and then
-  picks if it's free. So a task with no sleep goes to the back of its list before the next pick.
-- A running task is never preempted, and a waiting task's priority never rises.
+- In each tick, a core lets its task yield if it's due, posts the tasks that wake on it, posts its
+  own if that has used up its slice, and then picks if it's free. So a task with no sleep goes to the
+  back of its list before the next pick.
+- Only `--slice` and `--preempt` interrupt a running task, and a waiting task's priority never rises.
+- An interrupted task is posted in that tick, which starts a new wait. Any core may pick it, and it
+  then runs what's left of its RUN.
+- Each pick starts a whole slice. A task whose RUN ends as its slice does just yields.
+- With `--preempt`, a task gives way only to a strictly more urgent one. In turns, the least urgent
+  running task goes first, and among equals the one on the lowest-numbered core. A racing core that's
+  still busy after its posts looks once, and its look, pick and post are one step.
+- A task whose RUN or slice is up has left its core before anything can preempt it, so it counts as
+  `yielded` or `sliced`. A core picks at most once in a tick, so every pick runs for at least a tick.
+- With either option, the report says how long each pick ran and how it ended, and where each task's
+  time went. A pick that held its core in the last tick is `running`, even if its RUN or slice ends
+  with that tick, and isn't counted as an interruption.
+- `--slice` has the range of a RUN, which is 1 to 2^56.
 - Every task first wakes at tick 0. Racing or in turns, tasks wake on the cores and in the order that
   README.md gives for turns, and any core may pick them.
 - To "break" the queue is to starve tasks with a workload, or to edit the source. No option makes
