@@ -3,34 +3,49 @@ import ./run_queue { Entry, Ticks }
 import ./shared_queue { Ready }
 import ./workload { Task }
 
-pub data Pick { entry: Entry, at: Ticks } where entry.posted_at <= at
+// Why a task left its core. It's `running` if it hasn't.
+pub type Ending = yielded | running
+
+// The task held the core for `ran` ticks, from the tick `at`.
+pub data Pick { entry: Entry, at: Ticks, ran: Ticks = 0, ended: Ending = :running }
+  where entry.posted_at <= at
 
 pub fn Pick.waited(self) -> Ticks { @at - @entry.posted_at }
 
-// A task that yields or wakes at the tick `due`.
+// A task that wakes at the tick `due`.
 data Timer { task: Size, due: Int }
 
 fn is_earlier(a: Timer, b: Timer) -> Bool { (a.due, a.task) < (b.due, b.task) }
 
-pub type Core { running: Timer? = none, sleeping: Heap<Timer>, pub readonly picks: List<Pick> = [] }
+// A pick moves from `running` to `picks` when it ends, and only then is its `ran` filled in.
+pub type Core {
+  pub readonly running: Pick? = none,
+  sleeping: Heap<Timer>,
+  pub readonly picks: List<Pick> = [],
+}
   // The first of the sleeping tasks is the next to wake.
   claim is_heap(@sleeping.items(), is_earlier)
 
 // How many times the core has this task, running or asleep.
 pub spec fn Core.copies_of(self, task: Int) -> Int {
-  Int(@running is some(timer) and timer.task == task)
+  Int(@running is some(pick) and pick.entry.task == task)
     + @sleeping.items().count(timer => timer.task == task)
 }
 
-pub spec fn Core.is_idle(self) -> Bool { @running is none }
+// The core has yet to pick in this tick.
+pub spec fn Core.has_not_picked(self, now: Int) -> Bool {
+  if @running is some(pick) { pick.at < now } else { true }
+}
 
-spec fn Core.is_busy(self, now: Int) -> Bool { @running is some(timer) and now < timer.due }
+spec fn Core.is_busy(self, now: Int) -> Bool {
+  @running is some(pick) and now < pick.at + pick.entry.left
+}
 
 spec fn Core.starts_sleep(self, timer: Timer, tasks: [Task], now: Int) -> Bool {
-  @running is some(Timer { task, due })
-    and due <= now
-    and timer.task == task
-    and tasks.get(task) is some(details)
+  @running is some(pick)
+    and pick.at + pick.entry.left <= now
+    and timer.task == pick.entry.task
+    and tasks.get(timer.task) is some(details)
     and timer.due == now + details.sleep
 }
 
@@ -48,26 +63,43 @@ pub spec fn Core.has_kept_time(self, earlier: Core, tasks: [Task], now: Int) -> 
 }
 
 // Since `earlier`, a busy core has kept its task, and a free one has started one task or is idle.
-pub spec fn Core.has_picked_only_if_free(self, earlier: Core, tasks: [Task], now: Int) -> Bool {
+pub spec fn Core.has_picked_only_if_free(self, earlier: Core, now: Int) -> Bool {
   if earlier.is_busy(now) {
-    @running == earlier.running and @picks == earlier.picks
-  } else if @running is none {
-    @picks == earlier.picks
+    @running == earlier.running
   } else {
-    @picks.last() is some(pick) and @has_started(pick.entry, earlier, tasks, now)
+    @running is none or (@running is some(pick) and pick.at == now)
   }
 }
 
-// The core runs this task for as long as it asks, and has recorded just that pick since `earlier`.
-spec fn Core.has_started(self, entry: Entry, earlier: Core, tasks: [Task], now: Int) -> Bool {
-  @running is some(timer)
-    and timer.task == entry.task
-    and tasks.get(entry.task) is some(details)
-    and timer.due == now + details.run
-    and @picks.last() is some(pick)
-    and pick.entry == entry
-    and pick.at == now
-    and @picks == earlier.picks + [pick]
+spec fn Core.has_started(self, entry: Entry, now: Int) -> Bool {
+  @running is some(pick) and pick.entry == entry and pick.at == now
+}
+
+// If the task that was running at `earlier` has left the core, its pick is recorded, with how long
+// it ran and why it left. Nothing else is.
+pub spec fn Core.has_recorded(self, earlier: Core, now: Int) -> Bool {
+  if earlier.running is some(pick) and not earlier.is_busy(now) {
+    @has_stopped(pick, :yielded, earlier, now)
+  } else {
+    @picks == earlier.picks
+  }
+}
+
+spec fn Core.has_stopped(self, pick: Pick, ended: Ending, earlier: Core, now: Int) -> Bool {
+  @picks.last() is some(record)
+    and @picks == earlier.picks + [record]
+    and record.entry == pick.entry
+    and record.at == pick.at
+    and record.ran == now - pick.at
+    and record.ended == ended
+}
+
+// The task is posted at its own priority with its whole run ahead, and its wait starts now.
+spec fn is_newly_woken(entry: Entry, tasks: [Task], now: Int) -> Bool {
+  tasks.get(entry.task) is some(details)
+    and entry.priority == details.priority
+    and entry.left == details.run
+    and entry.posted_at == now
 }
 
 spec fn times_posted(task: Int) -> Int {
@@ -118,10 +150,7 @@ pub fn Core.step(edit self, tasks: [Task], now: Ticks) {
 
   claim @has_kept_time(old self, tasks, now)
 
-  // A task is posted at its own priority, and its wait starts now.
-  claim before Ready.post(entry) {
-    entry.posted_at == now and tasks.get(entry.task)?.priority == entry.priority
-  }
+  claim before Ready.post(entry) { is_newly_woken(entry, tasks, now) }
 
   // A core picks exactly when it's free, so it never preempts a task or idles without looking.
   claim if succeeds {
@@ -134,56 +163,65 @@ pub fn Core.step(edit self, tasks: [Task], now: Ticks) {
   // It runs and records the task that it picked, and no other.
   claim if succeeds {
     if last shared_queue.pick returned some(entry) {
-      @has_started(entry, old self, tasks, now)
+      @has_started(entry, now)
     } else {
-      @running == (if (old self).is_busy(now) { old @running } else { none })
-        and @picks == old @picks
+      @running == if (old self).is_busy(now) { old @running } else { none }
     }
   }
 
+  claim if succeeds { @has_recorded(old self, now) }
+
   @post_due_tasks(tasks, now)
-  @pick_if_free(tasks, now)
+  @pick_if_free(now)
 }
 
 // The first half of a step.
 pub fn Core.post_due_tasks(edit self, tasks: [Task], now: Ticks) {
   claim @has_kept_time(old self, tasks, now)
   claim @running == if (old self).is_busy(now) { old @running } else { none }
-  claim @picks == old @picks
+  claim @has_recorded(old self, now)
   claim shared_queue.pick never called
-  claim before Ready.post(entry) {
-    entry.posted_at == now and tasks.get(entry.task)?.priority == entry.priority
-  }
+  claim before Ready.post(entry) { is_newly_woken(entry, tasks, now) }
 
   @yield_if_due(tasks, now)
   @wake_due_tasks(tasks, now)
 }
 
 // The second half of a step.
-pub fn Core.pick_if_free(edit self, tasks: [Task], now: Ticks) {
+pub fn Core.pick_if_free(edit self, now: Ticks) {
   claim Ready.post never called
+  claim @picks == old @picks
   claim @sleeping.items() == (old @sleeping).items()
   claim if succeeds { shared_queue.pick.calls.size == Int(old @running is none) }
   claim if succeeds {
     if last shared_queue.pick returned some(entry) {
-      @has_started(entry, old self, tasks, now)
+      @has_started(entry, now)
     } else {
-      @running == old @running and @picks == old @picks
+      @running == old @running
     }
   }
 
-  if @running is none and shared_queue.pick() is some(entry) {
-    @running = Timer { task: entry.task, due: now + tasks[entry.task].run }
-    @picks.push(Pick { entry, at: now })
-  }
+  if @running is none and shared_queue.pick() is some(entry) { @running = Pick { entry, at: now } }
+}
+
+// All of the core's picks, in a run that lasted for this many ticks.
+pub fn Core.finish(take self, ticks: Ticks) -> List<Pick> {
+  if @running is some(pick) { @stop(pick, :running, ticks) }
+  @picks
+}
+
+fn Core.stop(edit self, pick: Pick, ended: Ending, now: Ticks) {
+  @picks.push(Pick { ..pick, ran: now - pick.at, ended })
+  @running = none
 }
 
 fn Core.yield_if_due(edit self, tasks: [Task], now: Ticks) {
   claim every task: Size { @copies_of(task) == (old self).copies_of(task) }
 
-  if @running is some(Timer { task, due }) and due <= now {
+  if @running is some(pick) and now - pick.at >= pick.entry.left {
+    task = pick.entry.task
     @sleeping.push(Timer { task, due: now + tasks[task].sleep }, is_earlier)
-    @running = none
+    @stop(pick, :yielded, now)
   }
 }
 
@@ -202,7 +240,13 @@ fn Core.wake_due_tasks(edit self, tasks: [Task], now: Ticks) {
   }
 
   while @sleeping.peek() is some(Timer { task, due }) and due <= now {
-    Ready.post(Entry { task, priority: tasks[task].priority, posted_at: now })
+    Ready.post(Entry {
+      task,
+      priority: tasks[task].priority,
+      posted_at: now,
+      left: tasks[task].run,
+    })
+
     @sleeping.pop(is_earlier)
   }
 }

@@ -20,11 +20,10 @@ pub data Run { picks: List<List<Pick>>, waiting: List<Entry>, ticks: Ticks }
 pub fn Machine.run_in_turns(self) -> Run {
   var turns = Turns.new(@core_count, @tasks.size)
   for now in 0..@ticks { turns.tick(@tasks, now) }
-  Run {
-    picks: turns.all.map(one => one.picks),
-    waiting: turns.ready.queue.waiting(),
-    ticks: @ticks,
-  }
+  Turns { all, ready, .. } = take turns
+  var picks = List<List<Pick>>()
+  for one in take all { picks.push(one.finish(@ticks)) }
+  Run { picks, waiting: ready.queue.waiting(), ticks: @ticks }
 }
 
 // The cores and the queue of a run in turns, between two ticks.
@@ -53,13 +52,11 @@ proof fn only_one_has(all: [Core], task: Int, owner: Int) {
     == if 0 <= owner < all.size { all[owner].copies_of(task) } else { 0 }
 }
 
-// If any task is waiting, the core isn't idle, and none of its picks from number `first_pick` on is
-// less urgent than that task.
-spec fn passed_none_over(one: Core, first_pick: Int, queue: RunQueue) -> Bool {
+// If any task is waiting, the core isn't idle, and hasn't just picked a less urgent one.
+spec fn passed_none_over(one: Core, now: Int, queue: RunQueue) -> Bool {
   every priority: Priority {
     if not queue.lists[priority].is_empty() {
-      not one.is_idle()
-        and every index, pick in one.picks { index < first_pick or priority <= pick.entry.priority }
+      one.running is some(pick) and (pick.at < now or priority <= pick.entry.priority)
     }
   }
 }
@@ -67,23 +64,23 @@ spec fn passed_none_over(one: Core, first_pick: Int, queue: RunQueue) -> Bool {
 fn Turns.tick(edit self, tasks: [Task], now: Ticks) {
   // The tasks that each have their place are the whole workload.
   proved require tasks.size == @task_count
+  proved require every one in @all { one.has_not_picked(now) }
   claim @task_count == old @task_count
 
   // Every core takes both halves of its step.
   claim @all.size == (old @all).size
   claim every number, one in @all {
     one.has_kept_time((old @all)[number], tasks, now)
-      and one.has_picked_only_if_free((old @all)[number], tasks, now)
+      and one.has_picked_only_if_free((old @all)[number], now)
+      and one.has_recorded((old @all)[number], now)
   }
 
   // No task is left waiting while a core is idle, or after a less urgent one was picked in this
   // tick.
-  claim every number, one in @all {
-    passed_none_over(one, (old @all)[number].picks.size, @ready.queue)
-  }
+  claim every one in @all { passed_none_over(one, now, @ready.queue) }
 
   for edit one in @all { post_in_turn(edit one, edit @ready, tasks, now) }
-  for edit one in @all { pick_in_turn(edit one, edit @ready, tasks, now) }
+  for edit one in @all { pick_in_turn(edit one, edit @ready, now) }
 }
 
 fn post_in_turn(edit one: Core, edit ready: Unshared, tasks: [Task], now: Ticks) {
@@ -95,20 +92,21 @@ fn post_in_turn(edit one: Core, edit ready: Unshared, tasks: [Task], now: Ticks)
   with Ready = edit ready { one.post_due_tasks(tasks, now) }
 }
 
-fn pick_in_turn(edit one: Core, edit ready: Unshared, tasks: [Task], now: Ticks) {
+fn pick_in_turn(edit one: Core, edit ready: Unshared, now: Ticks) {
+  proved require one.has_not_picked(now)
   claim every task: Size {
     one.copies_of(task) + ready.queue.copies_of(task)
       == (old one).copies_of(task) + (old ready).queue.copies_of(task)
   }
 
-  claim passed_none_over(one, (old one).picks.size, ready.queue)
+  claim passed_none_over(one, now, ready.queue)
 
   // The queue only shrinks, so a later core's pick can't undo that.
   claim every priority: Priority {
     ready.queue.lists[priority].size <= (old ready).queue.lists[priority].size
   }
 
-  with Ready = edit ready { one.pick_if_free(tasks, now) }
+  with Ready = edit ready { one.pick_if_free(now) }
 }
 
 // Each core has a thread of its own. Within a tick they race, so two runs may differ.
@@ -123,7 +121,7 @@ pub fn Machine.run_in_parallel(self) -> Run {
         lockstep.finish_tick(now)
       }
 
-      Results.hand_in(number, one.picks)
+      Results.hand_in(number, one.finish(@ticks))
     })
 
     Run { picks: Results.all(), waiting: Ready.waiting(), ticks: @ticks }

@@ -21,7 +21,7 @@ fn plain_run(machine: Machine) -> Run {
     for number in 0..machine.core_count {
       for task, details in machine.tasks {
         if wakes[task] == (number, now) {
-          queue.post(Entry { task, priority: details.priority, posted_at: now })
+          queue.post(Entry { task, priority: details.priority, posted_at: now, left: details.run })
         }
       }
     }
@@ -29,7 +29,14 @@ fn plain_run(machine: Machine) -> Run {
     for number in 0..machine.core_count {
       if picks[number].any(pick => now < pick.at + machine.tasks[pick.entry.task].run) { continue }
       entry = queue.pick() else continue
-      picks[number].push(Pick { entry, at: now })
+      ran = min(machine.tasks[entry.task].run, machine.ticks - now)
+      picks[number].push(Pick {
+        entry,
+        at: now,
+        ran,
+        ended: if now + ran < machine.ticks { :yielded } else { :running },
+      })
+
       wakes[entry.task] =
         (number, now + machine.tasks[entry.task].run + machine.tasks[entry.task].sleep)
     }
@@ -63,7 +70,8 @@ fn expect_no_task_lost_or_doubled(machine: Machine, run: Run) {
     for pick in run.picks.flatten()
         .filter(pick => pick.entry.task == task)
         .sorted_by(pick => pick.at) {
-      expect pick.entry == Entry { task, priority: details.priority, posted_at: wakes_at }
+      expect pick.entry
+        == Entry { task, priority: details.priority, posted_at: wakes_at, left: details.run }
       wakes_at = pick.at + details.run + details.sleep
     }
 
@@ -84,7 +92,7 @@ fn expect_no_task_passed_over(machine: Machine, run: Run, in_turns: Bool) {
     for picks in run.picks {
       running = picks.filter(pick => pick.at <= now < pick.at + machine.tasks[pick.entry.task].run)
       expect running.size == 1 or (running.is_empty() and passed_over.is_empty())
-      if running is [Pick { entry, at }] and at == now {
+      if running is [Pick { entry, at, .. }] and at == now {
         expect passed_over.all(other => {
           (-entry.priority, entry.posted_at) <= (-other.priority, other.posted_at)
         })
@@ -122,4 +130,10 @@ test "three racing cores share an overload" {
   ]
 
   check_parallel_run(small_machine(3, tasks, 12))
+}
+
+test "a task that holds its core in the last tick is running, even if its run ends there" {
+  run = small_machine(1, [(:lowest, 3, 0)], 6).run_in_turns()
+  expect run.picks[0].map(pick => (pick.at, pick.ran, pick.ended))
+    == [(0, 3, :yielded), (3, 3, :running)]
 }

@@ -6,9 +6,9 @@ import io
 import ./lockstep
 import ./machine { CoreCount, Machine }
 import ./report
-import ./run_queue { Ticks }
+import ./run_queue { Span, Ticks }
 import ./shared_queue { Ready }
-import ./workload { Span, Task }
+import ./workload { Task }
 
 // No task leaves the queue except by a pick.
 claim never uses Ready.remove_first except [shared_queue.pick]

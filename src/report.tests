@@ -8,7 +8,7 @@ const tasks: List<Task> = [
 ]
 
 fn posted(task: Size, posted_at: Ticks) -> Entry {
-  Entry { task, priority: tasks[task].priority, posted_at }
+  Entry { task, priority: tasks[task].priority, posted_at, left: tasks[task].run }
 }
 
 fn sample_run() -> Run {
@@ -61,7 +61,7 @@ fn run_of(stays: [Stay], workload: [Task]) -> Run {
   var run = Run { picks: [[], []], waiting: [], ticks: 1000 }
   for index, stay in stays {
     priority = workload[stay.task].priority
-    entry = Entry { task: stay.task, priority, posted_at: 1000 - stay.waited }
+    entry = Entry { task: stay.task, priority, posted_at: 1000 - stay.waited, left: 1 }
     if stay.is_picked {
       run.picks[index % 2].push(Pick { entry, at: 1000 })
     } else {

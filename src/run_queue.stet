@@ -4,8 +4,12 @@ import ./bitmap { Bitmap, Priority }
 // A moment or a length of simulated time.
 pub type Ticks = Size
 
-// A task in the queue. `task` is its place in the workload.
-pub data Entry { task: Size, priority: Priority, posted_at: Ticks }
+// A number of Ticks that is at least one.
+pub type Span = Int where 1 <= it <= 1 << 56
+
+// A task in the queue. `task` is its place in the workload, and `left` is how much longer it has to
+// run before it yields.
+pub data Entry { task: Size, priority: Priority, posted_at: Ticks, left: Span }
 
 pub type RunQueue { pub readonly lists: List<Deque<Entry>>, pub readonly bitmap: Bitmap }
   where lists.size == 256

@@ -7,7 +7,7 @@ fn RunQueue.pick(edit self) -> Entry? { @remove_first(try @most_urgent()) }
 test "urgent tasks come first, and equal ones in the order they were posted" {
   var queue = RunQueue.new()
   for task, priority in [7, 200, 7, 255, 200, 0] {
-    queue.post(Entry { task, priority, posted_at: 0 })
+    queue.post(Entry { task, priority, posted_at: 0, left: 1 })
   }
 
   expect queue.waiting().map(entry => entry.task) == [3, 1, 4, 0, 2, 5]
@@ -25,7 +25,7 @@ test "the queue agrees with a plain list" (steps: List<Step>) {
     }
 
     if priority is some(chosen) {
-      entry = Entry { task, priority: chosen, posted_at: 0 }
+      entry = Entry { task, priority: chosen, posted_at: 0, left: 1 }
       queue.post(entry)
       plain.post(entry)
     } else {

@@ -41,7 +41,7 @@ fn make_calls(core: Size, steps: [Step]) -> List<Call<Request, Answer>> {
   for index, step in steps {
     request: Request = match step {
       :post(level) =>
-        :post(Entry { task: core * 10 + index, priority: level.priority, posted_at: 0 })
+        :post(Entry { task: core * 10 + index, priority: level.priority, posted_at: 0, left: 1 })
       :pick => :pick
     }
 
@@ -87,7 +87,7 @@ test "a post races with the pick that clears its group" {
 test "a pick gives the oldest task of the most urgent priority, until none is left" {
   var unshared = Unshared { queue: RunQueue.new() }
   for task, priority in [15, 16, 0, 16, 15] {
-    unshared.queue.post(Entry { task, priority, posted_at: 0 })
+    unshared.queue.post(Entry { task, priority, posted_at: 0, left: 1 })
   }
 
   for task in [1, 3, 0, 4, 2] { expect unshared.pick()?.task == task }

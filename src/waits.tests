@@ -2,7 +2,7 @@ import ./core { Pick }
 
 // Tasks 0 and 1 have priority 9, and task 2 has priority 3.
 fn posted(task: Size, posted_at: Ticks) -> Entry {
-  Entry { task, priority: if task < 2 { 9 } else { 3 }, posted_at }
+  Entry { task, priority: if task < 2 { 9 } else { 3 }, posted_at, left: 1 }
 }
 
 fn sample_run() -> Run {

@@ -1,12 +1,9 @@
 // The tasks that a machine runs.
 import random
 import ./bitmap { Priority }
-import ./run_queue { Ticks }
+import ./run_queue { Span, Ticks }
 
-// A number of Ticks that is at least one.
-pub type Span = Int where 1 <= it <= 1 << 56
-
-// Each time that a task is picked, it runs for `run` ticks, yields, and sleeps for `sleep` ticks.
+// Each time that a task wakes, it runs for `run` ticks, yields, and sleeps for `sleep` ticks.
 pub data Task { priority: Priority, run: Span, sleep: Ticks }
 
 pub Task is Shown {
