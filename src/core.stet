@@ -1,16 +1,24 @@
 // One simulated core, and what it does in each tick.
-import ./run_queue { Entry, Ticks }
+import ./run_queue { Entry, Span, Ticks }
 import ./shared_queue { Ready }
 import ./workload { Task }
 
+// What may interrupt a running task.
+pub data Policy { slice: Span? = none }
+
 // Why a task left its core. It's `running` if it hasn't.
-pub type Ending = yielded | running
+pub type Ending = yielded | sliced | running
 
 // The task held the core for `ran` ticks, from the tick `at`.
 pub data Pick { entry: Entry, at: Ticks, ran: Ticks = 0, ended: Ending = :running }
   where entry.posted_at <= at
 
 pub fn Pick.waited(self) -> Ticks { @at - @entry.posted_at }
+
+// What's left of the task's run, as it goes back to the queue if it's interrupted now.
+fn Pick.remainder(self, now: Ticks) -> Entry {
+  Entry { ..@entry, posted_at: now, left: @entry.left - (now - @at) }
+}
 
 // A task that wakes at the tick `due`.
 data Timer { task: Size, due: Int }
@@ -37,8 +45,11 @@ pub spec fn Core.has_not_picked(self, now: Int) -> Bool {
   if @running is some(pick) { pick.at < now } else { true }
 }
 
-spec fn Core.is_busy(self, now: Int) -> Bool {
-  @running is some(pick) and now < pick.at + pick.entry.left
+// The core has a task, and neither its run nor its slice is up.
+spec fn Core.is_busy(self, policy: Policy, now: Int) -> Bool {
+  @running is some(pick)
+    and now < pick.at + pick.entry.left
+    and if policy.slice is some(slice) { now < pick.at + slice } else { true }
 }
 
 spec fn Core.starts_sleep(self, timer: Timer, tasks: [Task], now: Int) -> Bool {
@@ -51,9 +62,15 @@ spec fn Core.starts_sleep(self, timer: Timer, tasks: [Task], now: Int) -> Bool {
 
 // No task is left asleep, or running, once its time is up. A task that has yielded since `earlier`
 // sleeps for as long as it asks, and no task has woken early.
-pub spec fn Core.has_kept_time(self, earlier: Core, tasks: [Task], now: Int) -> Bool {
+pub spec fn Core.has_kept_time(
+  self,
+  earlier: Core,
+  tasks: [Task],
+  policy: Policy,
+  now: Int,
+) -> Bool {
   (every timer in @sleeping.items() { timer.due > now })
-    and (@running is none or @is_busy(now))
+    and (@running is none or @is_busy(policy, now))
     and every timer: Timer {
       if timer.due > now {
         @sleeping.items().count_of(timer)
@@ -63,8 +80,8 @@ pub spec fn Core.has_kept_time(self, earlier: Core, tasks: [Task], now: Int) -> 
 }
 
 // Since `earlier`, a busy core has kept its task, and a free one has started one task or is idle.
-pub spec fn Core.has_picked_only_if_free(self, earlier: Core, now: Int) -> Bool {
-  if earlier.is_busy(now) {
+pub spec fn Core.has_picked_only_if_free(self, earlier: Core, policy: Policy, now: Int) -> Bool {
+  if earlier.is_busy(policy, now) {
     @running == earlier.running
   } else {
     @running is none or (@running is some(pick) and pick.at == now)
@@ -77,9 +94,14 @@ spec fn Core.has_started(self, entry: Entry, now: Int) -> Bool {
 
 // If the task that was running at `earlier` has left the core, its pick is recorded, with how long
 // it ran and why it left. Nothing else is.
-pub spec fn Core.has_recorded(self, earlier: Core, now: Int) -> Bool {
-  if earlier.running is some(pick) and not earlier.is_busy(now) {
-    @has_stopped(pick, :yielded, earlier, now)
+pub spec fn Core.has_recorded(self, earlier: Core, policy: Policy, now: Int) -> Bool {
+  if earlier.running is some(pick) and not earlier.is_busy(policy, now) {
+    @has_stopped(
+      pick,
+      if now < pick.at + pick.entry.left { :sliced } else { :yielded },
+      earlier,
+      now,
+    )
   } else {
     @picks == earlier.picks
   }
@@ -99,6 +121,16 @@ spec fn is_newly_woken(entry: Entry, tasks: [Task], now: Int) -> Bool {
   tasks.get(entry.task) is some(details)
     and entry.priority == details.priority
     and entry.left == details.run
+    and entry.posted_at == now
+}
+
+// The entry is for the task that this core was running, with just the part of its run that it
+// hasn't had. Its new wait starts now.
+spec fn Core.is_interrupted(self, entry: Entry, now: Int) -> Bool {
+  @running is some(pick)
+    and entry.task == pick.entry.task
+    and entry.priority == pick.entry.priority
+    and entry.left + (now - pick.at) == pick.entry.left
     and entry.posted_at == now
 }
 
@@ -139,7 +171,7 @@ pub fn Core.new(number: Size, core_count: Size, task_count: Size) -> Core {
 
 // A core's tick in a race. In turns, its two halves are called in separate rounds.
 // No other core may have begun a later tick, or a task could be picked before it was posted.
-pub fn Core.step(edit self, tasks: [Task], now: Ticks) {
+pub fn Core.step(edit self, tasks: [Task], policy: Policy, now: Ticks) {
   // No task is lost or doubled, whatever the other cores do: the core gives up just the tasks that
   // it posts, and gains just the one that it takes from the queue.
   claim every task: Size {
@@ -148,13 +180,15 @@ pub fn Core.step(edit self, tasks: [Task], now: Ticks) {
     }
   }
 
-  claim @has_kept_time(old self, tasks, now)
+  claim @has_kept_time(old self, tasks, policy, now)
 
-  claim before Ready.post(entry) { is_newly_woken(entry, tasks, now) }
+  claim before Ready.post(entry) {
+    is_newly_woken(entry, tasks, now) or (old self).is_interrupted(entry, now)
+  }
 
   // A core picks exactly when it's free, so it never preempts a task or idles without looking.
   claim if succeeds {
-    shared_queue.pick.calls.size == Int(not (old self).is_busy(now))
+    shared_queue.pick.calls.size == Int(not (old self).is_busy(policy, now))
   }
 
   // It doesn't pick while holding back a task that woke on it, which might be more urgent.
@@ -165,26 +199,29 @@ pub fn Core.step(edit self, tasks: [Task], now: Ticks) {
     if last shared_queue.pick returned some(entry) {
       @has_started(entry, now)
     } else {
-      @running == if (old self).is_busy(now) { old @running } else { none }
+      @running == if (old self).is_busy(policy, now) { old @running } else { none }
     }
   }
 
-  claim if succeeds { @has_recorded(old self, now) }
+  claim if succeeds { @has_recorded(old self, policy, now) }
 
-  @post_due_tasks(tasks, now)
+  @post_due_tasks(tasks, policy, now)
   @pick_if_free(now)
 }
 
 // The first half of a step.
-pub fn Core.post_due_tasks(edit self, tasks: [Task], now: Ticks) {
-  claim @has_kept_time(old self, tasks, now)
-  claim @running == if (old self).is_busy(now) { old @running } else { none }
-  claim @has_recorded(old self, now)
+pub fn Core.post_due_tasks(edit self, tasks: [Task], policy: Policy, now: Ticks) {
+  claim @has_kept_time(old self, tasks, policy, now)
+  claim @running == if (old self).is_busy(policy, now) { old @running } else { none }
+  claim @has_recorded(old self, policy, now)
   claim shared_queue.pick never called
-  claim before Ready.post(entry) { is_newly_woken(entry, tasks, now) }
+  claim before Ready.post(entry) {
+    is_newly_woken(entry, tasks, now) or (old self).is_interrupted(entry, now)
+  }
 
   @yield_if_due(tasks, now)
   @wake_due_tasks(tasks, now)
+  if policy.slice is some(slice) { @end_slice_if_due(slice, now) }
 }
 
 // The second half of a step.
@@ -222,6 +259,13 @@ fn Core.yield_if_due(edit self, tasks: [Task], now: Ticks) {
     task = pick.entry.task
     @sleeping.push(Timer { task, due: now + tasks[task].sleep }, is_earlier)
     @stop(pick, :yielded, now)
+  }
+}
+
+fn Core.end_slice_if_due(edit self, slice: Span, now: Ticks) {
+  if @running is some(pick) and now - pick.at >= slice {
+    Ready.post(pick.remainder(now))
+    @stop(pick, :sliced, now)
   }
 }
 

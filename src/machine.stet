@@ -1,7 +1,7 @@
 // Runs a workload on several cores that share one run queue.
 import cores
 import ./bitmap { Priority }
-import ./core { Core, Pick }
+import ./core { Core, Pick, Policy }
 import ./lockstep { Barrier, Lockstep }
 import ./run_queue { Entry, RunQueue, Ticks }
 import ./shared_queue { Ready, Unshared }
@@ -10,7 +10,7 @@ import ./workload { Task }
 // `cores.each` starts at most 256 threads.
 pub type CoreCount = Int where 1 <= it <= 256
 
-pub data Machine { core_count: CoreCount, tasks: List<Task>, ticks: Ticks }
+pub data Machine { core_count: CoreCount, tasks: List<Task>, ticks: Ticks, policy: Policy }
 
 // `picks` has a list for each core, and `waiting` is what was left in the queue after `ticks`.
 pub data Run { picks: List<List<Pick>>, waiting: List<Entry>, ticks: Ticks }
@@ -19,7 +19,7 @@ pub data Run { picks: List<List<Pick>>, waiting: List<Entry>, ticks: Ticks }
 // So a pick sees every task of its tick, and a run always has the same result.
 pub fn Machine.run_in_turns(self) -> Run {
   var turns = Turns.new(@core_count, @tasks.size)
-  for now in 0..@ticks { turns.tick(@tasks, now) }
+  for now in 0..@ticks { turns.tick(@tasks, @policy, now) }
   Turns { all, ready, .. } = take turns
   var picks = List<List<Pick>>()
   for one in take all { picks.push(one.finish(@ticks)) }
@@ -61,7 +61,7 @@ spec fn passed_none_over(one: Core, now: Int, queue: RunQueue) -> Bool {
   }
 }
 
-fn Turns.tick(edit self, tasks: [Task], now: Ticks) {
+fn Turns.tick(edit self, tasks: [Task], policy: Policy, now: Ticks) {
   // The tasks that each have their place are the whole workload.
   proved require tasks.size == @task_count
   proved require every one in @all { one.has_not_picked(now) }
@@ -70,26 +70,26 @@ fn Turns.tick(edit self, tasks: [Task], now: Ticks) {
   // Every core takes both halves of its step.
   claim @all.size == (old @all).size
   claim every number, one in @all {
-    one.has_kept_time((old @all)[number], tasks, now)
-      and one.has_picked_only_if_free((old @all)[number], now)
-      and one.has_recorded((old @all)[number], now)
+    one.has_kept_time((old @all)[number], tasks, policy, now)
+      and one.has_picked_only_if_free((old @all)[number], policy, now)
+      and one.has_recorded((old @all)[number], policy, now)
   }
 
   // No task is left waiting while a core is idle, or after a less urgent one was picked in this
   // tick.
   claim every one in @all { passed_none_over(one, now, @ready.queue) }
 
-  for edit one in @all { post_in_turn(edit one, edit @ready, tasks, now) }
+  for edit one in @all { post_in_turn(edit one, edit @ready, tasks, policy, now) }
   for edit one in @all { pick_in_turn(edit one, edit @ready, now) }
 }
 
-fn post_in_turn(edit one: Core, edit ready: Unshared, tasks: [Task], now: Ticks) {
+fn post_in_turn(edit one: Core, edit ready: Unshared, tasks: [Task], policy: Policy, now: Ticks) {
   claim every task: Size {
     one.copies_of(task) + ready.queue.copies_of(task)
       == (old one).copies_of(task) + (old ready).queue.copies_of(task)
   }
 
-  with Ready = edit ready { one.post_due_tasks(tasks, now) }
+  with Ready = edit ready { one.post_due_tasks(tasks, policy, now) }
 }
 
 fn pick_in_turn(edit one: Core, edit ready: Unshared, now: Ticks) {
@@ -117,7 +117,7 @@ pub fn Machine.run_in_parallel(self) -> Run {
     cores.each(@core_count, number => {
       var one = Core.new(number, @core_count, @tasks.size)
       for now in 0..@ticks {
-        one.step(@tasks, now)
+        one.step(@tasks, @policy, now)
         lockstep.finish_tick(now)
       }
 

@@ -1,53 +1,112 @@
 import sim
+import ./core { Ending }
 import ./model { Level, PlainQueue }
 
 type Few = Int where 1 <= it <= 4
 type Nap = Int where 0 <= it <= 6
 type SmallTasks = List<(Level, Few, Nap)> where it.size <= 10
 
-fn small_machine(core_count: Few, tasks: SmallTasks, ticks: Ticks) -> Machine {
+fn small_machine(
+  core_count: Few,
+  tasks: SmallTasks,
+  ticks: Ticks,
+  policy: Policy = Policy {},
+) -> Machine {
   Machine {
     core_count,
     tasks: tasks.map(((level, run, sleep)) => Task { priority: level.priority, run, sleep }),
     ticks,
+    policy,
   }
 }
 
-// Keeps no timers: a task's last pick says when it yields, and when and where it wakes.
+// A slow and obvious machine, written from the ticket's words. It counts each task's run down a
+// tick at a time, and `wakes` has the core and the tick of each task's latest wake.
+data PlainMachine {
+  machine: Machine,
+  queue: PlainQueue = PlainQueue {},
+  picks: List<List<Pick>>,
+  wakes: List<(Int, Int)>,
+  left: List<Int>,
+}
+
+fn PlainMachine.running(self, number: Int) -> Pick? {
+  @picks[number].first_where(pick => pick.ended == :running)
+}
+
+fn PlainMachine.post(edit self, task: Size, now: Ticks) {
+  @queue.post(Entry {
+    task,
+    priority: @machine.tasks[task].priority,
+    posted_at: now,
+    left: @left[task],
+  })
+}
+
+fn PlainMachine.stop(edit self, number: Int, ended: Ending) {
+  @picks[number][@picks[number].size - 1].ended = ended
+}
+
+fn PlainMachine.pick(edit self, number: Int, now: Ticks) {
+  if @queue.pick() is some(entry) { @picks[number].push(Pick { entry, at: now }) }
+}
+
+fn PlainMachine.first_round(edit self, number: Int, now: Ticks) {
+  if @running(number) is some(pick) and @left[pick.entry.task] == 0 {
+    @stop(number, :yielded)
+    @wakes[pick.entry.task] = (number, now + @machine.tasks[pick.entry.task].sleep)
+  }
+
+  for task in 0..@machine.tasks.size {
+    if @wakes[task] != (number, now) { continue }
+    @left[task] = @machine.tasks[task].run
+    @post(task, now)
+  }
+
+  if @running(number) is some(pick) and @machine.policy.slice is some(slice) and pick.ran == slice {
+    @stop(number, :sliced)
+    @post(pick.entry.task, now)
+  }
+}
+
 fn plain_run(machine: Machine) -> Run {
-  var queue = PlainQueue {}, picks = List.filled(machine.core_count, List<Pick>())
-  var wakes = List.filled_by(machine.tasks.size, task => (task % machine.core_count, 0))
+  var plain = PlainMachine {
+    machine,
+    picks: List.filled(machine.core_count, List<Pick>()),
+    wakes: List.filled_by(machine.tasks.size, task => (task % machine.core_count, 0)),
+    left: List.filled(machine.tasks.size, 0),
+  }
+
   for now in 0..machine.ticks {
+    for number in 0..machine.core_count { plain.first_round(number, now) }
     for number in 0..machine.core_count {
-      for task, details in machine.tasks {
-        if wakes[task] == (number, now) {
-          queue.post(Entry { task, priority: details.priority, posted_at: now, left: details.run })
-        }
-      }
+      if plain.running(number) is none { plain.pick(number, now) }
     }
 
     for number in 0..machine.core_count {
-      if picks[number].any(pick => now < pick.at + machine.tasks[pick.entry.task].run) { continue }
-      entry = queue.pick() else continue
-      ran = min(machine.tasks[entry.task].run, machine.ticks - now)
-      picks[number].push(Pick {
-        entry,
-        at: now,
-        ran,
-        ended: if now + ran < machine.ticks { :yielded } else { :running },
-      })
-
-      wakes[entry.task] =
-        (number, now + machine.tasks[entry.task].run + machine.tasks[entry.task].sleep)
+      pick = plain.running(number) else continue
+      plain.picks[number][plain.picks[number].size - 1].ran += 1
+      plain.left[pick.entry.task] -= 1
     }
   }
 
-  Run { picks, waiting: queue.entries.sorted_by(entry => -entry.priority), ticks: machine.ticks }
+  waiting = plain.queue.entries.sorted_by(entry => -entry.priority)
+  Run { picks: plain.picks, waiting, ticks: machine.ticks }
 }
+
+// Each generated workload is run with all of these, so the runs without options are still tried.
+const policies: List<Policy> = [
+  Policy {},
+  Policy { slice: 1 },
+  Policy { slice: 2 },
+  Policy { slice: 3 },
+]
 
 test "cores that take turns agree with a plain simulation" (core_count: Few, tasks: SmallTasks) {
-  machine = small_machine(core_count, tasks, 30)
-  expect machine.run_in_turns() == plain_run(machine)
+  for policy in policies {
+    machine = small_machine(core_count, tasks, 30, policy)
+    expect machine.run_in_turns() == plain_run(machine)
+  }
 }
 
 test "equal tasks that never sleep share a core in rotation, and starve a less urgent one" {
@@ -63,26 +122,43 @@ test "a more urgent task waits for the running one to yield" {
     == [(0, 0, 0), (1, 1, 1), (5, 0, 3)]
 }
 
-// Each wake leads to one post, on time, which is either picked once or still waiting at the end.
+// Each wake or interruption leads to one post, on time, which is either picked once or still
+// waiting at the end. A task yields just when it has had its whole run, and never overruns a slice.
 fn expect_no_task_lost_or_doubled(machine: Machine, run: Run) {
   for task, details in machine.tasks {
-    var wakes_at = 0
+    var posted_at = 0, left: Int = details.run
     for pick in run.picks.flatten()
         .filter(pick => pick.entry.task == task)
         .sorted_by(pick => pick.at) {
-      expect pick.entry
-        == Entry { task, priority: details.priority, posted_at: wakes_at, left: details.run }
-      wakes_at = pick.at + details.run + details.sleep
+      expect pick.entry == Entry { task, priority: details.priority, posted_at, left }
+      expect 1 <= pick.ran <= min(left, machine.policy.slice else left)
+      posted_at = pick.at + pick.ran
+      left -= pick.ran
+      expect (pick.ended == :running) == (posted_at == run.ticks)
+      match pick.ended {
+        :yielded => {
+          expect left == 0
+          posted_at += details.sleep
+          left = details.run
+        }
+        :sliced => expect left > 0 and machine.policy.slice is some(slice) and pick.ran == slice
+        :running => {}
+      }
     }
 
-    left = run.waiting.filter(entry => entry.task == task).map(entry => entry.posted_at)
-    expect left == if wakes_at < run.ticks { [wakes_at] } else { [] }
+    waiting = run.waiting.filter(entry => entry.task == task)
+    expect waiting
+      == if posted_at < run.ticks {
+        [Entry { task, priority: details.priority, posted_at, left }]
+      } else {
+        []
+      }
   }
 }
 
 // Whichever way a tick's races went, a task that waited through all of it was there for each pick.
 // In turns, so was one that was posted in that tick.
-fn expect_no_task_passed_over(machine: Machine, run: Run, in_turns: Bool) {
+fn expect_no_task_passed_over(run: Run, in_turns: Bool) {
   stays = run.picks.flatten() + run.waiting.map(entry => Pick { entry, at: run.ticks })
   for now in 0..run.ticks {
     posted_by = if in_turns { now } else { now - 1 }
@@ -90,7 +166,7 @@ fn expect_no_task_passed_over(machine: Machine, run: Run, in_turns: Bool) {
       .filter(stay => stay.entry.posted_at <= posted_by and now < stay.at)
       .map(stay => stay.entry)
     for picks in run.picks {
-      running = picks.filter(pick => pick.at <= now < pick.at + machine.tasks[pick.entry.task].run)
+      running = picks.filter(pick => pick.at <= now < pick.at + pick.ran)
       expect running.size == 1 or (running.is_empty() and passed_over.is_empty())
       if running is [Pick { entry, at, .. }] and at == now {
         expect passed_over.all(other => {
@@ -102,20 +178,30 @@ fn expect_no_task_passed_over(machine: Machine, run: Run, in_turns: Bool) {
 }
 
 test "cores in turns lose no task, and pass none over" (core_count: Few, tasks: SmallTasks) {
-  machine = small_machine(core_count, tasks, 30)
-  run = machine.run_in_turns()
-  expect_no_task_lost_or_doubled(machine, run)
-  expect_no_task_passed_over(machine, run, in_turns: true)
+  for policy in policies {
+    machine = small_machine(core_count, tasks, 30, policy)
+    run = machine.run_in_turns()
+    expect_no_task_lost_or_doubled(machine, run)
+    expect_no_task_passed_over(run, in_turns: true)
+  }
 }
 
 fn check_parallel_run(machine: Machine) {
   run = simulate(only: [], () => machine.run_in_parallel())
   expect_no_task_lost_or_doubled(machine, run)
-  expect_no_task_passed_over(machine, run, in_turns: false)
+  expect_no_task_passed_over(run, in_turns: false)
 }
 
 test "racing cores lose no task, and pass none over" (core_count: Few, tasks: SmallTasks) {
   check_parallel_run(small_machine(core_count, tasks, 12))
+}
+
+test "racing cores that interrupt tasks lose none, and pass none over" (
+  core_count: Few,
+  tasks: SmallTasks,
+  slice: Few,
+) {
+  check_parallel_run(small_machine(core_count, tasks, 12, Policy { slice }))
 }
 
 test "three racing cores share an overload" {
@@ -136,4 +222,16 @@ test "a task that holds its core in the last tick is running, even if its run en
   run = small_machine(1, [(:lowest, 3, 0)], 6).run_in_turns()
   expect run.picks[0].map(pick => (pick.at, pick.ran, pick.ended))
     == [(0, 3, :yielded), (3, 3, :running)]
+}
+
+test "a task is sliced even if nothing is waiting, but yields if its run ends with the slice" {
+  run = small_machine(1, [(:lowest, 4, 6)], 5, Policy { slice: 2 }).run_in_turns()
+  expect run.picks[0].map(pick => (pick.at, pick.ran, pick.ended))
+    == [(0, 2, :sliced), (2, 2, :yielded)]
+}
+
+test "a sliced task is posted after one that wakes on its core in that tick" {
+  tasks: SmallTasks = [(:lowest, 1, 2), (:lowest, 4, 0)]
+  run = small_machine(1, tasks, 5, Policy { slice: 2 }).run_in_turns()
+  expect run.picks[0].map(pick => (pick.at, pick.entry.task)) == [(0, 0), (1, 1), (3, 0), (4, 1)]
 }

@@ -3,6 +3,7 @@
 // Simulates the machine that the command line describes, and prints a report of the run.
 import cli
 import io
+import ./core { Policy }
 import ./lockstep
 import ./machine { CoreCount, Machine }
 import ./report
@@ -27,6 +28,7 @@ data Options {
   random: Size?,         // add N random tasks, or without this or a TASK, 5 for each core
   seed: Int = 1,         // which random tasks to add
   in_turns: Bool,        // have the cores take turns instead of racing, so that the run repeats
+  slice: Span?,          // interrupt a task that has run for N ticks since it was picked
 }
 
 Options is cli.Cli { tasks as "TASK" }
@@ -69,6 +71,7 @@ fn Options.machine(self) -> Machine {
     core_count: @cores,
     tasks: @tasks + workload.generate(random_count, @seed),
     ticks: @ticks,
+    policy: Policy { slice: @slice },
   }
 }
 

@@ -223,6 +223,11 @@ test "random tasks are the default, and come after the given ones" {
   expect tasks_for("--random 0") == []
 }
 
+test "a slice may be as short or as long as a run" {
+  slice: Span = each(1, 72057594037927936)
+  expect machine_for("--slice {slice}").policy == Policy { slice }
+}
+
 test "a value out of range is refused by name" with scenarios {
   (arguments, name) = each(
     ("--cores 0", "--cores"),
@@ -231,6 +236,10 @@ test "a value out of range is refused by name" with scenarios {
     ("--ticks many", "--ticks has to be an integer"),
     ("--limit -1", "--limit"),
     ("--random -1", "--random"),
+    ("--slice 0 5:3:0", "--slice"),
+    ("--slice -1", "--slice"),
+    ("--slice 72057594037927937", "--slice"),
+    ("--slice long", "--slice"),
     ("256:1:0", "PRIORITY:RUN:SLEEP"),
   )
 
