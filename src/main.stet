@@ -11,8 +11,8 @@ import ./run_queue { Span, Ticks }
 import ./shared_queue { Ready }
 import ./workload { Task }
 
-// No task leaves the queue except by a pick.
-claim never uses Ready.remove_first except [shared_queue.pick]
+// No task leaves the queue except by a pick, which a busy core makes by an exchange.
+claim never uses Ready.remove_first except [shared_queue.pick, shared_queue.exchange]
 
 const max_tasks = 1_000_000
 const max_core_ticks = 10_000_000  // cores times ticks

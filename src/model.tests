@@ -7,6 +7,10 @@ pub data PlainQueue { entries: List<Entry> = [] }
 
 pub fn PlainQueue.post(edit self, entry: Entry) { @entries.push(entry) }
 
+pub fn PlainQueue.has_more_urgent(self, priority: Priority) -> Bool {
+  @entries.any(entry => entry.priority > priority)
+}
+
 pub fn PlainQueue.pick(edit self) -> Entry? {
   top = try @entries.map(entry => entry.priority).max()
   @entries.remove(try @entries.find_where(entry => entry.priority == top))

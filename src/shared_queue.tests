@@ -5,23 +5,38 @@ import ./model { Level, PlainQueue }
 
 with Ready = RunQueue.new()
 
-type Step = post(Level) | pick
+type Step = post(Level) | pick | exchange(Level)
 type Steps = List<Step> where it.size <= 5
-type Request = post(Entry) | pick
+type Request = post(Entry) | pick | exchange(Entry)
 
-// What a post or a pick gave back. A post gives no task.
+// What a request gave back. A post gives no task.
 data Answer { picked: Entry? }
 
 fn perform(request: Request) -> Answer {
-  :post(entry) = request else return Answer { picked: pick() }
-  Ready.post(entry)
-  Answer { picked: none }
+  match request {
+    :post(entry) => {
+      Ready.post(entry)
+      Answer { picked: none }
+    }
+    :pick => Answer { picked: pick() }
+    :exchange(own) => Answer { picked: exchange(own) }
+  }
 }
 
 fn fits(edit plain: PlainQueue, call: Call<Request, Answer>) -> Bool {
-  :post(entry) = call.request else return call.result == Answer { picked: plain.pick() }
-  plain.post(entry)
-  call.result == Answer { picked: none }
+  match call.request {
+    :post(entry) => {
+      plain.post(entry)
+      call.result == Answer { picked: none }
+    }
+    :pick => call.result == Answer { picked: plain.pick() }
+    :exchange(own) => {
+      if not plain.has_more_urgent(own.priority) { return call.result == Answer { picked: none } }
+      picked = plain.pick()
+      plain.post(own)
+      call.result == Answer { picked }
+    }
+  }
 }
 
 // Works out both levels of the bitmap from the lists alone.
@@ -36,13 +51,17 @@ fn bits_match_lists() -> Bool {
   Ready.bitmap.summary == summary and Ready.bitmap.groups == groups
 }
 
+fn entry_for(task: Size, level: Level) -> Entry {
+  Entry { task, priority: level.priority, posted_at: 0, left: 1 }
+}
+
 fn make_calls(core: Size, steps: [Step]) -> List<Call<Request, Answer>> {
   var calls = List<Call<Request, Answer>>()
   for index, step in steps {
     request: Request = match step {
-      :post(level) =>
-        :post(Entry { task: core * 10 + index, priority: level.priority, posted_at: 0, left: 1 })
+      :post(level) => :post(entry_for(core * 10 + index, level))
       :pick => :pick
+      :exchange(level) => :exchange(entry_for(core * 10 + index, level))
     }
 
     calls.push(concurrency_check.call(request, concurrency_check.Timing {}, perform))
@@ -82,6 +101,22 @@ test "a post races with the pick that clears its group" {
     [:post(:end_of_group), :pick],
     [:post(:highest), :post(:lowest), :pick],
   ])
+}
+
+test "two busy cores and a free one race for one urgent task" {
+  check_race([[:post(:highest), :exchange(:lowest)], [:exchange(:next_group)], [:pick, :pick]])
+}
+
+test "a task is exchanged for a more urgent one, but never for an equal" {
+  var unshared = Unshared { queue: RunQueue.new() }
+  expect unshared.exchange(entry_for(0, :lowest)) is none
+  for task, level in [Level.lowest, :next_group, :next_group] {
+    unshared.queue.post(entry_for(task, level))
+  }
+
+  expect unshared.exchange(entry_for(3, :next_group)) is none
+  expect unshared.exchange(entry_for(4, :lowest))?.task == 1
+  expect unshared.queue.waiting().map(entry => entry.task) == [2, 0, 4]
 }
 
 test "a pick gives the oldest task of the most urgent priority, until none is left" {
