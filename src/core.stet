@@ -4,10 +4,10 @@ import ./shared_queue { Ready }
 import ./workload { Task }
 
 // What may interrupt a running task.
-pub data Policy { slice: Span? = none }
+pub data Policy { slice: Span? = none, preempt: Bool = false }
 
 // Why a task left its core. It's `running` if it hasn't.
-pub type Ending = yielded | sliced | running
+pub type Ending = yielded | sliced | preempted | running
 
 // The task held the core for `ran` ticks, from the tick `at`.
 pub data Pick { entry: Entry, at: Ticks, ran: Ticks = 0, ended: Ending = :running }
@@ -39,6 +39,9 @@ pub spec fn Core.copies_of(self, task: Int) -> Int {
   Int(@running is some(pick) and pick.entry.task == task)
     + @sleeping.items().count(timer => timer.task == task)
 }
+
+// The priority of the running task. An idle core ranks above them all, as it has none to give up.
+pub fn Core.urgency(self) -> Int { @running?.entry.priority else 256 }
 
 // The core has yet to pick in this tick.
 pub spec fn Core.has_not_picked(self, now: Int) -> Bool {
@@ -79,10 +82,15 @@ pub spec fn Core.has_kept_time(
     }
 }
 
-// Since `earlier`, a busy core has kept its task, and a free one has started one task or is idle.
+// Since `earlier`, a free core has started one task or is idle. A busy one has kept its task,
+// unless it may be preempted and has started a more urgent one.
 pub spec fn Core.has_picked_only_if_free(self, earlier: Core, policy: Policy, now: Int) -> Bool {
   if earlier.is_busy(policy, now) {
     @running == earlier.running
+      or (policy.preempt
+        and @running is some(pick)
+        and pick.at == now
+        and @urgency() > earlier.urgency())
   } else {
     @running is none or (@running is some(pick) and pick.at == now)
   }
@@ -102,6 +110,8 @@ pub spec fn Core.has_recorded(self, earlier: Core, policy: Policy, now: Int) -> 
       earlier,
       now,
     )
+  } else if earlier.running is some(pick) and @running != earlier.running {
+    policy.preempt and @has_stopped(pick, :preempted, earlier, now)
   } else {
     @picks == earlier.picks
   }
@@ -169,7 +179,7 @@ pub fn Core.new(number: Size, core_count: Size, task_count: Size) -> Core {
   Core { sleeping }
 }
 
-// A core's tick in a race. In turns, its two halves are called in separate rounds.
+// A core's tick in a race. In turns, its three parts are called in separate rounds.
 // No other core may have begun a later tick, or a task could be picked before it was posted.
 pub fn Core.step(edit self, tasks: [Task], policy: Policy, now: Ticks) {
   // No task is lost or doubled, whatever the other cores do: the core gives up just the tasks that
@@ -186,17 +196,25 @@ pub fn Core.step(edit self, tasks: [Task], policy: Policy, now: Ticks) {
     is_newly_woken(entry, tasks, now) or (old self).is_interrupted(entry, now)
   }
 
-  // A core picks exactly when it's free, so it never preempts a task or idles without looking.
+  // A core picks exactly when it's free, so it never idles without looking. A busy one looks once
+  // if it may be preempted, and otherwise never.
   claim if succeeds {
     shared_queue.pick.calls.size == Int(not (old self).is_busy(policy, now))
+      and shared_queue.exchange.calls.size
+        == Int(policy.preempt and (old self).is_busy(policy, now))
   }
 
   // It doesn't pick while holding back a task that woke on it, which might be more urgent.
   claim before Ready.post(_) { shared_queue.pick never called }
+  claim before Ready.post(entry) {
+    shared_queue.exchange never called or (old self).is_interrupted(entry, now)
+  }
 
   // It runs and records the task that it picked, and no other.
   claim if succeeds {
     if last shared_queue.pick returned some(entry) {
+      @has_started(entry, now)
+    } else if last shared_queue.exchange returned some(entry) {
       @has_started(entry, now)
     } else {
       @running == if (old self).is_busy(policy, now) { old @running } else { none }
@@ -206,10 +224,10 @@ pub fn Core.step(edit self, tasks: [Task], policy: Policy, now: Ticks) {
   claim if succeeds { @has_recorded(old self, policy, now) }
 
   @post_due_tasks(tasks, policy, now)
-  @pick_if_free(now)
+  if @running is none { @pick_if_free(now) } else if policy.preempt { _ = @give_way(now) }
 }
 
-// The first half of a step.
+// The first part of a step.
 pub fn Core.post_due_tasks(edit self, tasks: [Task], policy: Policy, now: Ticks) {
   claim @has_kept_time(old self, tasks, policy, now)
   claim @running == if (old self).is_busy(policy, now) { old @running } else { none }
@@ -224,7 +242,7 @@ pub fn Core.post_due_tasks(edit self, tasks: [Task], policy: Policy, now: Ticks)
   if policy.slice is some(slice) { @end_slice_if_due(slice, now) }
 }
 
-// The second half of a step.
+// The second part of a step.
 pub fn Core.pick_if_free(edit self, now: Ticks) {
   claim Ready.post never called
   claim @picks == old @picks
@@ -239,6 +257,15 @@ pub fn Core.pick_if_free(edit self, now: Ticks) {
   }
 
   if @running is none and shared_queue.pick() is some(entry) { @running = Pick { entry, at: now } }
+}
+
+// The third part of a step. Returns whether the running task gave way to a more urgent one.
+pub fn Core.give_way(edit self, now: Ticks) -> Bool {
+  pick = @running else return false
+  entry = shared_queue.exchange(pick.remainder(now)) else return false
+  @stop(pick, :preempted, now)
+  @running = Pick { entry, at: now }
+  true
 }
 
 // All of the core's picks, in a run that lasted for this many ticks.

@@ -16,7 +16,8 @@ pub data Machine { core_count: CoreCount, tasks: List<Task>, ticks: Ticks, polic
 pub data Run { picks: List<List<Pick>>, waiting: List<Entry>, ticks: Ticks }
 
 // In each tick the cores take turns to post, and then take turns to pick, each time from core 0 up.
-// So a pick sees every task of its tick, and a run always has the same result.
+// Preemption comes last. So a pick sees every task of its tick, and a run always has the same
+// result.
 pub fn Machine.run_in_turns(self) -> Run {
   var turns = Turns.new(@core_count, @tasks.size)
   for now in 0..@ticks { turns.tick(@tasks, @policy, now) }
@@ -67,7 +68,7 @@ fn Turns.tick(edit self, tasks: [Task], policy: Policy, now: Ticks) {
   proved require every one in @all { one.has_not_picked(now) }
   claim @task_count == old @task_count
 
-  // Every core takes both halves of its step.
+  // Every core takes every part of its step.
   claim @all.size == (old @all).size
   claim every number, one in @all {
     one.has_kept_time((old @all)[number], tasks, policy, now)
@@ -81,6 +82,7 @@ fn Turns.tick(edit self, tasks: [Task], policy: Policy, now: Ticks) {
 
   for edit one in @all { post_in_turn(edit one, edit @ready, tasks, policy, now) }
   for edit one in @all { pick_in_turn(edit one, edit @ready, now) }
+  if policy.preempt { preempt_least_urgent(edit @all, edit @ready, now) }
 }
 
 fn post_in_turn(edit one: Core, edit ready: Unshared, tasks: [Task], policy: Policy, now: Ticks) {
@@ -107,6 +109,18 @@ fn pick_in_turn(edit one: Core, edit ready: Unshared, now: Ticks) {
   }
 
   with Ready = edit ready { one.pick_if_free(now) }
+}
+
+// Once the least urgent running task has nothing to give way to, neither has any other. Among
+// equals, `find_min_by` finds the lowest-numbered core.
+fn preempt_least_urgent(edit all: List<Core>, edit ready: Unshared, now: Ticks) {
+  while all.find_min_by(one => one.urgency()) is some(number) {
+    if not give_way_in_turn(edit all[number], edit ready, now) { return }
+  }
+}
+
+fn give_way_in_turn(edit one: Core, edit ready: Unshared, now: Ticks) -> Bool {
+  with Ready = edit ready { one.give_way(now) }
 }
 
 // Each core has a thread of its own. Within a tick they race, so two runs may differ.

@@ -69,6 +69,25 @@ fn PlainMachine.first_round(edit self, number: Int, now: Ticks) {
   }
 }
 
+// Returns whether it preempted a task.
+fn PlainMachine.preempt_one(edit self, now: Ticks) -> Bool {
+  for level in Level.all {
+    for number in 0..@machine.core_count {
+      pick = @running(number) else continue
+      if pick.entry.priority != level.priority or not @queue.has_more_urgent(level.priority) {
+        continue
+      }
+
+      @stop(number, :preempted)
+      @post(pick.entry.task, now)
+      @pick(number, now)
+      return true
+    }
+  }
+
+  false
+}
+
 fn plain_run(machine: Machine) -> Run {
   var plain = PlainMachine {
     machine,
@@ -82,6 +101,8 @@ fn plain_run(machine: Machine) -> Run {
     for number in 0..machine.core_count {
       if plain.running(number) is none { plain.pick(number, now) }
     }
+
+    while machine.policy.preempt and plain.preempt_one(now) {}
 
     for number in 0..machine.core_count {
       pick = plain.running(number) else continue
@@ -100,6 +121,10 @@ const policies: List<Policy> = [
   Policy { slice: 1 },
   Policy { slice: 2 },
   Policy { slice: 3 },
+  Policy { preempt: true },
+  Policy { slice: 1, preempt: true },
+  Policy { slice: 2, preempt: true },
+  Policy { slice: 3, preempt: true },
 ]
 
 test "cores that take turns agree with a plain simulation" (core_count: Few, tasks: SmallTasks) {
@@ -142,6 +167,8 @@ fn expect_no_task_lost_or_doubled(machine: Machine, run: Run) {
           left = details.run
         }
         :sliced => expect left > 0 and machine.policy.slice is some(slice) and pick.ran == slice
+        :preempted => expect machine.policy.preempt
+          and pick.ran < min(pick.entry.left, machine.policy.slice else pick.entry.left)
         :running => {}
       }
     }
@@ -157,8 +184,9 @@ fn expect_no_task_lost_or_doubled(machine: Machine, run: Run) {
 }
 
 // Whichever way a tick's races went, a task that waited through all of it was there for each pick.
-// In turns, so was one that was posted in that tick.
-fn expect_no_task_passed_over(run: Run, in_turns: Bool) {
+// In turns, so was one that was posted in that tick. With preemption, no such task is more urgent
+// than a running one.
+fn expect_no_task_passed_over(machine: Machine, run: Run, in_turns: Bool) {
   stays = run.picks.flatten() + run.waiting.map(entry => Pick { entry, at: run.ticks })
   for now in 0..run.ticks {
     posted_by = if in_turns { now } else { now - 1 }
@@ -168,6 +196,10 @@ fn expect_no_task_passed_over(run: Run, in_turns: Bool) {
     for picks in run.picks {
       running = picks.filter(pick => pick.at <= now < pick.at + pick.ran)
       expect running.size == 1 or (running.is_empty() and passed_over.is_empty())
+      if machine.policy.preempt and running is [pick] {
+        expect passed_over.all(other => other.priority <= pick.entry.priority)
+      }
+
       if running is [Pick { entry, at, .. }] and at == now {
         expect passed_over.all(other => {
           (-entry.priority, entry.posted_at) <= (-other.priority, other.posted_at)
@@ -177,19 +209,31 @@ fn expect_no_task_passed_over(run: Run, in_turns: Bool) {
   }
 }
 
+fn expect_preempted_only_for_more_urgent(run: Run) {
+  for picks in run.picks {
+    for index, pick in picks {
+      if pick.ended != :preempted { continue }
+      next = picks[index + 1]
+      expect next.at == pick.at + pick.ran and next.entry.priority > pick.entry.priority
+    }
+  }
+}
+
 test "cores in turns lose no task, and pass none over" (core_count: Few, tasks: SmallTasks) {
   for policy in policies {
     machine = small_machine(core_count, tasks, 30, policy)
     run = machine.run_in_turns()
     expect_no_task_lost_or_doubled(machine, run)
-    expect_no_task_passed_over(run, in_turns: true)
+    expect_no_task_passed_over(machine, run, in_turns: true)
+    expect_preempted_only_for_more_urgent(run)
   }
 }
 
 fn check_parallel_run(machine: Machine) {
   run = simulate(only: [], () => machine.run_in_parallel())
   expect_no_task_lost_or_doubled(machine, run)
-  expect_no_task_passed_over(run, in_turns: false)
+  expect_no_task_passed_over(machine, run, in_turns: false)
+  expect_preempted_only_for_more_urgent(run)
 }
 
 test "racing cores lose no task, and pass none over" (core_count: Few, tasks: SmallTasks) {
@@ -199,9 +243,10 @@ test "racing cores lose no task, and pass none over" (core_count: Few, tasks: Sm
 test "racing cores that interrupt tasks lose none, and pass none over" (
   core_count: Few,
   tasks: SmallTasks,
-  slice: Few,
+  slice: Few?,
+  preempt: Bool,
 ) {
-  check_parallel_run(small_machine(core_count, tasks, 12, Policy { slice }))
+  check_parallel_run(small_machine(core_count, tasks, 12, Policy { slice, preempt }))
 }
 
 test "three racing cores share an overload" {
@@ -216,6 +261,20 @@ test "three racing cores share an overload" {
   ]
 
   check_parallel_run(small_machine(3, tasks, 12))
+}
+
+test "three racing cores preempt tasks and pass them around" {
+  tasks: SmallTasks = [
+    (:highest, 1, 2),
+    (:next_group, 1, 1),
+    (:highest, 2, 3),
+    (:end_of_group, 4, 1),
+    (:lowest, 4, 0),
+    (:lowest, 3, 0),
+  ]
+
+  slice: Few? = each(none, 2)
+  check_parallel_run(small_machine(3, tasks, 12, Policy { slice, preempt: true }))
 }
 
 test "a task that holds its core in the last tick is running, even if its run ends there" {
@@ -234,4 +293,10 @@ test "a sliced task is posted after one that wakes on its core in that tick" {
   tasks: SmallTasks = [(:lowest, 1, 2), (:lowest, 4, 0)]
   run = small_machine(1, tasks, 5, Policy { slice: 2 }).run_in_turns()
   expect run.picks[0].map(pick => (pick.at, pick.entry.task)) == [(0, 0), (1, 1), (3, 0), (4, 1)]
+}
+
+test "a task whose slice is up is sliced and not preempted, though a more urgent one wakes" {
+  tasks: SmallTasks = [(:highest, 1, 2), (:lowest, 4, 0)]
+  run = small_machine(1, tasks, 4, Policy { slice: 2, preempt: true }).run_in_turns()
+  expect run.picks[0].map(pick => pick.ended) == [:yielded, :sliced, :running]
 }

@@ -29,6 +29,7 @@ data Options {
   seed: Int = 1,         // which random tasks to add
   in_turns: Bool,        // have the cores take turns instead of racing, so that the run repeats
   slice: Span?,          // interrupt a task that has run for N ticks since it was picked
+  preempt: Bool,         // interrupt a running task when a more urgent one is waiting
 }
 
 Options is cli.Cli { tasks as "TASK" }
@@ -71,7 +72,7 @@ fn Options.machine(self) -> Machine {
     core_count: @cores,
     tasks: @tasks + workload.generate(random_count, @seed),
     ticks: @ticks,
-    policy: Policy { slice: @slice },
+    policy: Policy { slice: @slice, preempt: @preempt },
   }
 }
 

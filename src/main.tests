@@ -295,6 +295,13 @@ test "the help gives both limits" with scenarios {
   })
 }
 
+test "the help gives both ways to interrupt a task" with scenarios {
+  with_tool(() => {
+    help = run_command("--help").stdout
+    expect help.contains("--slice N") and help.contains("--preempt")
+  })
+}
+
 test "a reader that goes away ends the tool with 141" with scenarios {
   with_tool(() => {
     process = start_command("--in-turns")
