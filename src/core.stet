@@ -6,6 +6,8 @@ import ./workload { Task }
 // What may interrupt a running task.
 pub data Policy { slice: Span? = none, preempt: Bool = false }
 
+pub fn Policy.may_interrupt(self) -> Bool { @slice is not none or @preempt }
+
 // Why a task left its core. It's `running` if it hasn't.
 pub type Ending = yielded | sliced | preempted | running
 

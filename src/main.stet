@@ -117,7 +117,7 @@ fn main() -> u8 {
     }
   }
 
-  text = report.render(run, simulated.tasks, options.limit)
+  text = report.render(run, simulated.tasks, options.limit, simulated.policy)
   io.with_stdout(add => add(text)) catch e {
     return io.report(1, "runqueue: the output is incomplete: {e}")
   }

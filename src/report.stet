@@ -1,17 +1,19 @@
 // Lays out a run as text.
 import unicode
-import ./core { Pick }
+import ./core { Pick, Policy }
 import ./machine { Run }
 import ./run_queue { Ticks }
+import ./time_use
 import ./waits { Waits }
 import ./workload { Task }
 
-pub fn render(run: Run, tasks: [Task], limit: Ticks) -> Text {
+pub fn render(run: Run, tasks: [Task], limit: Ticks, policy: Policy = Policy {}) -> Text {
   measured = waits.measure(run, tasks.size, limit)
   var report = "{task_section(tasks)}\n"
-  for number, picks in run.picks { report.add("{core_section(number, picks)}\n") }
+  for number, picks in run.picks { report.add("{core_section(number, picks, policy)}\n") }
   report.add("{priority_section(measured)}\n")
   report.add(over_limit_section(measured, tasks))
+  if policy.may_interrupt() { report.add("\n{time_section(run, measured, tasks)}") }
   report
 }
 
@@ -24,12 +26,16 @@ fn task_section(tasks: [Task]) -> Text {
   section("Tasks", ["task", "priority", "run", "sleep"], rows)
 }
 
-fn core_section(number: Size, picks: [Pick]) -> Text {
-  section(
-    "Picks of core {number}",
-    ["tick", "task", "priority", "waited"],
-    picks.map(pick => cells([pick.at, pick.entry.task, pick.entry.priority, pick.waited()])),
-  )
+fn core_section(number: Size, picks: [Pick], policy: Policy) -> Text {
+  var headings: List<Text> = ["tick", "task", "priority", "waited"]
+  if policy.may_interrupt() { headings.append(["ran", "ended"]) }
+  section("Picks of core {number}", headings, picks.map(pick => pick_row(pick, policy)))
+}
+
+fn pick_row(pick: Pick, policy: Policy) -> List<Text> {
+  var row = cells([pick.at, pick.entry.task, pick.entry.priority, pick.waited()])
+  if policy.may_interrupt() { row.append(["{pick.ran}", pick.ended.name]) }
+  row
 }
 
 fn priority_section(measured: Waits) -> Text {
@@ -59,6 +65,28 @@ fn over_limit_section(measured: Waits, tasks: [Task]) -> Text {
   section(
     "Tasks that waited longer than {measured.limit.with_noun("tick", "ticks")}",
     ["task", "priority", "times", "longest", "ever picked"],
+    rows,
+  )
+}
+
+fn time_section(run: Run, measured: Waits, tasks: [Task]) -> Text {
+  var rows = List<List<Text>>()
+  for task, used in time_use.measure(run, tasks) {
+    waited = measured.by_task[task].total
+    rows.push(cells([
+      task,
+      tasks[task].priority,
+      used.ran,
+      waited,
+      used.slept,
+      used.sliced,
+      used.preempted,
+    ]))
+  }
+
+  section(
+    "Where each task's time went",
+    ["task", "priority", "ran", "waited", "slept", "sliced", "preempted"],
     rows,
   )
 }

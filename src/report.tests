@@ -1,3 +1,4 @@
+import ./machine { Machine }
 import ./model { Level }
 import ./run_queue { Entry }
 
@@ -135,4 +136,48 @@ test "a mean is right to the nearest tenth, whatever its fraction" {
         == ["5 {count} 0 {longest(stays)} {mean(stays)}"]
     }
   }
+}
+
+test "with either option and no tasks, the last section says none" {
+  policy = each(Policy { slice: 1 }, Policy { preempt: true })
+  expect render(Run { picks: [[]], waiting: [], ticks: 4 }, [], 1, policy)
+    .ends_with("1 tick: none\n\nWhere each task's time went: none\n")
+}
+
+type Few = Int where 1 <= it <= 5
+
+// This looks at what each task was doing in each tick, so the three times add up to the run's
+// ticks.
+test "a report says where each task's time went" (
+  core_count: Few,
+  shapes: [(Level, Few, Few); 6],
+  slice: Few?,
+  preempt: Bool,
+) {
+  workload =
+    shapes.map(((level, run, nap)) => Task { priority: level.priority, run, sleep: nap - 1 })
+  policy = Policy { slice, preempt: preempt or slice is none }
+  run = Machine { core_count, tasks: workload, ticks: 20, policy }.run_in_turns()
+  var expected = List<Text>()
+  for number, task in workload {
+    own = run.picks.flatten().filter(pick => pick.entry.task == number)
+    stays =
+      own + run.waiting.filter(entry => entry.task == number).map(entry => Pick { entry, at: 20 })
+    var ran = 0, waited = 0, slept = 0
+    for now in 0..20 {
+      if own.any(pick => pick.at <= now < pick.at + pick.ran) {
+        ran += 1
+      } else if stays.any(stay => stay.entry.posted_at <= now < stay.at) {
+        waited += 1
+      } else {
+        slept += 1
+      }
+    }
+
+    sliced = own.count(pick => pick.ended == :sliced)
+    preempted = own.count(pick => pick.ended == :preempted)
+    expected.push("{number} {task.priority} {ran} {waited} {slept} {sliced} {preempted}")
+  }
+
+  expect rows_of(render(run, workload, 0, policy), "Where each task's") == expected
 }
