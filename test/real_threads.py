@@ -3,13 +3,16 @@
 # checks each report against the queue's rules.
 import os
 import subprocess
-from collections import defaultdict, namedtuple
+from collections import Counter, defaultdict, namedtuple
 from decimal import ROUND_HALF_UP, Decimal
 
 Task = namedtuple("Task", "priority run sleep")
 
 # A task's stay in the queue. One that's still waiting at the end has `left` equal to the run's ticks.
 Stay = namedtuple("Stay", "task priority posted left")
+
+# Without an option that interrupts, the report leaves out `ran` and `ended`, so they're worked out.
+Pick = namedtuple("Pick", "tick task priority waited ran ended")
 
 
 def read_tables(*arguments):
@@ -18,24 +21,49 @@ def read_tables(*arguments):
     return [[line.split() for line in part.splitlines()[2:]] for part in report.split("\n\n")]
 
 
-def find_stays(tasks, pick_tables, ticks):
-    """Checks that each wake is posted once, and that a core runs one task at a time."""
-    picks = []
-    for table in pick_tables:
-        free_at = 0
-        for row in table:
-            tick, task, priority, waited = map(int, row)
-            assert tick >= free_at, f"a busy core picked at tick {tick}"
-            free_at = tick + tasks[task].run
-            picks.append(Stay(task, priority, tick - waited, tick))
+def read_pick(row, tasks, ticks, interrupts):
+    tick, task, priority, waited = map(int, row[:4])
+    assert len(row) == (6 if interrupts else 4), row
+    if interrupts:
+        return Pick(tick, task, priority, waited, int(row[4]), row[5])
 
-    wakes = [0] * len(tasks)
-    for pick in sorted(picks, key=lambda pick: pick.left):
-        task = tasks[pick.task]
-        assert (pick.posted, pick.priority) == (wakes[pick.task], task.priority), pick
-        wakes[pick.task] = pick.left + task.run + task.sleep
+    ran = min(tasks[task].run, ticks - tick)
+    return Pick(tick, task, priority, waited, ran, "yielded" if tick + ran < ticks else "running")
 
-    return picks + [Stay(n, tasks[n].priority, at, ticks) for n, at in enumerate(wakes) if at < ticks]
+
+def check_core(picks, preempt):
+    """Checks that a core runs one task at a time, and only gives one up for a more urgent one."""
+    for pick, following in zip(picks, picks[1:] + [None]):
+        assert not following or following.tick >= pick.tick + pick.ran, f"a busy core made {following}"
+        if pick.ended == "preempted":
+            assert preempt and following.tick == pick.tick + pick.ran, pick
+            assert following.priority > pick.priority, pick
+
+
+def follow_tasks(tasks, picks, ticks, slice_):
+    """Checks that each wake or interruption is posted once, and that a task yields just when it has
+    had its whole run. Returns the stays, and the ticks for which each task slept."""
+    stays, posts, slept = [], [0] * len(tasks), [0] * len(tasks)
+    left = [task.run for task in tasks]
+    for pick in sorted(picks):
+        number, task, end = pick.task, tasks[pick.task], pick.tick + pick.ran
+        assert (pick.tick - pick.waited, pick.priority) == (posts[number], task.priority), pick
+        assert 1 <= pick.ran <= min(left[number], slice_ or task.run) and end <= ticks, pick
+        stays.append(Stay(number, pick.priority, posts[number], pick.tick))
+        posts[number] = end
+        left[number] -= pick.ran
+        if end == ticks:
+            assert pick.ended == "running", pick
+        elif left[number] == 0:
+            assert pick.ended == "yielded", pick
+            posts[number] += task.sleep
+            slept[number] += min(task.sleep, ticks - end)
+            left[number] = task.run
+        else:
+            assert pick.ended == ("sliced" if pick.ran == slice_ else "preempted"), pick
+
+    waiting = [Stay(n, tasks[n].priority, at, ticks) for n, at in enumerate(posts) if at < ticks]
+    return stays + waiting, slept
 
 
 def check_order(stays, ticks, in_turns):
@@ -51,6 +79,36 @@ def check_order(stays, ticks, in_turns):
     for stay in stays:
         for tick in range(stay.posted if in_turns else stay.posted + 1, stay.left):
             assert worst_pick.get(tick, rank(stay)) <= rank(stay), f"{stay} was passed over at {tick}"
+
+
+def check_preemption(picks, stays, in_turns):
+    """Checks that no task ran in a tick that a more urgent one waited through, or in turns, ended
+    waiting."""
+    least_urgent = {}
+    for pick in picks:
+        for tick in range(pick.tick, pick.tick + pick.ran):
+            least_urgent[tick] = min(pick.priority, least_urgent.get(tick, 255))
+
+    for stay in stays:
+        for tick in range(stay.posted if in_turns else stay.posted + 1, stay.left):
+            assert least_urgent[tick] >= stay.priority, f"{stay} didn't preempt at {tick}"
+
+
+def expected_times(tasks, picks, stays, slept, ticks):
+    ran, waited, endings = Counter(), Counter(), Counter((pick.task, pick.ended) for pick in picks)
+    for pick in picks:
+        ran[pick.task] += pick.ran
+
+    for stay in stays:
+        waited[stay.task] += stay.left - stay.posted
+
+    rows = []
+    for n, task in enumerate(tasks):
+        assert ran[n] + waited[n] + slept[n] == ticks, f"the times of task {n} don't add up"
+        interruptions = endings[n, "sliced"], endings[n, "preempted"]
+        rows.append(list(map(str, [n, task.priority, ran[n], waited[n], slept[n], *interruptions])))
+
+    return rows
 
 
 def expected_summaries(stays, ticks, limit):
@@ -75,19 +133,40 @@ def expected_summaries(stays, ticks, limit):
     return [[list(map(str, row)) for row in rows] for rows in (priority_rows, late_rows)]
 
 
-def check(cores, task_count, ticks, limit, options=()):
-    task_table, *pick_tables, priority_table, late_table = read_tables(
+def check(cores, task_count, ticks, limit, in_turns=False, slice_=None, preempt=False):
+    options = ["--in-turns"] * in_turns + ["--preempt"] * preempt + ["--slice", slice_] * bool(slice_)
+    interrupts = preempt or bool(slice_)
+    tables = read_tables(
         "--cores", cores, "--random", task_count, "--ticks", ticks, "--limit", limit, *options
     )
+    time_table = tables.pop() if interrupts else None
+    task_table, *pick_tables, priority_table, late_table = tables
     assert (len(task_table), len(pick_tables)) == (task_count, cores)
     tasks = [Task(*map(int, row[1:])) for row in task_table]
-    stays = find_stays(tasks, pick_tables, ticks)
-    check_order(stays, ticks, "--in-turns" in options)
+    picks = []
+    for table in pick_tables:
+        own = [read_pick(row, tasks, ticks, interrupts) for row in table]
+        check_core(own, preempt)
+        picks += own
+
+    stays, slept = follow_tasks(tasks, picks, ticks, slice_)
+    check_order(stays, ticks, in_turns)
     assert [priority_table, late_table] == expected_summaries(stays, ticks, limit)
+    if preempt:
+        assert any(pick.ended == "preempted" for pick in picks), "the workload preempts nothing"
+        check_preemption(picks, stays, in_turns)
+
+    if interrupts:
+        assert time_table == expected_times(tasks, picks, stays, slept, ticks)
 
 
 check(cores=4, task_count=24, ticks=10_000, limit=10)
 check(cores=256, task_count=1500, ticks=100, limit=5)
 check(cores=8, task_count=20_000, ticks=100, limit=50)
-check(cores=8, task_count=20_000, ticks=100, limit=50, options=["--in-turns"])
-check(cores=8, task_count=60, ticks=1000, limit=50, options=["--in-turns"])
+check(cores=8, task_count=20_000, ticks=100, limit=50, in_turns=True)
+check(cores=8, task_count=60, ticks=1000, limit=50, in_turns=True)
+
+for in_turns in False, True:
+    check(cores=4, task_count=24, ticks=10_000, limit=10, in_turns=in_turns, slice_=2)
+    check(cores=4, task_count=24, ticks=10_000, limit=10, in_turns=in_turns, preempt=True)
+    check(cores=256, task_count=2500, ticks=100, limit=5, in_turns=in_turns, slice_=3, preempt=True)

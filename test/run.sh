@@ -28,6 +28,8 @@ cmp first out
 
 # The longest run and sleep don't overflow.
 expect_exit 0 "$PROGRAM" 0:72057594037927936:0 255:1:72057594037927936
+expect_exit 0 "$PROGRAM" --slice 72057594037927936 --preempt \
+  0:72057594037927936:0 255:1:72057594037927936
 
 # A run may have exactly as many ticks as the limit.
 expect_exit 0 "$PROGRAM" --cores 1 --ticks 10000000 --in-turns 5:10000000:0
@@ -47,15 +49,25 @@ priority  picks  still waiting  longest  mean
 Tasks that waited longer than 10 ticks: none
 END
 
-# The most picks, which takes the most memory.
+# The most picks, which takes the most memory, and more still with the options' columns.
 expect_exit 0 "$PROGRAM" --cores 1 --ticks 10000000 255:1:0
 tail -n 4 out > end
 expect_text end '     255  10000000              0        0   0.0'
+
+expect_exit 0 "$PROGRAM" --cores 1 --ticks 10000000 --slice 1 --preempt 255:2:0
+tail -n 1 out > end
+expect_text end '   0       255  10000000       0      0  5000000          0'
 
 # Both limits at once.
 expect_exit 0 "$PROGRAM" --cores 250 --ticks 40000 --random 999999 --in-turns 0:1:0
 grep -F '     0         0  ' out > end
 expect_text end '     0         0      1    40000           no'
+
+# The most preemptions: on every core, in every other tick.
+expect_exit 0 "$PROGRAM" --cores 256 --ticks 39062 --in-turns --preempt \
+  $(yes 9:1:1 | head -n 256) $(yes 1:99999:0 | head -n 256)
+tail -n 1 out > end
+expect_text end ' 511         1  19531   19531      0       0      19530'
 
 # A report that couldn't be written mustn't pass for one in which no task waited too long.
 if [ -e /dev/full ]; then
