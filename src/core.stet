@@ -45,7 +45,12 @@ pub spec fn Core.copies_of(self, task: Int) -> Int {
 // The priority of the running task. An idle core ranks above them all, as it has none to give up.
 pub fn Core.urgency(self) -> Int { @running?.entry.priority else 256 }
 
-// The core has yet to pick in this tick.
+// The core is as its step in the tick before left it: it has yet to pick in this tick, and its task
+// hasn't overrun.
+pub spec fn Core.is_ready_for(self, policy: Policy, now: Int) -> Bool {
+  @has_not_picked(now) and (@running is none or @is_busy(policy, now - 1))
+}
+
 pub spec fn Core.has_not_picked(self, now: Int) -> Bool {
   if @running is some(pick) { pick.at < now } else { true }
 }
@@ -96,6 +101,16 @@ pub spec fn Core.has_picked_only_if_free(self, earlier: Core, policy: Policy, no
   } else {
     @running is none or (@running is some(pick) and pick.at == now)
   }
+}
+
+// The task that was running at `earlier` was preempted by a more urgent one, and no sleeper moved.
+pub spec fn Core.has_given_way(self, earlier: Core, now: Int) -> Bool {
+  earlier.running is some(pick)
+    and @has_stopped(pick, :preempted, earlier, now)
+    and @running is some(next)
+    and next.at == now
+    and next.entry.priority > pick.entry.priority
+    and @sleeping.items() == earlier.sleeping.items()
 }
 
 spec fn Core.has_started(self, entry: Entry, now: Int) -> Bool {
@@ -184,6 +199,9 @@ pub fn Core.new(number: Size, core_count: Size, task_count: Size) -> Core {
 // A core's tick in a race. In turns, its three parts are called in separate rounds.
 // No other core may have begun a later tick, or a task could be picked before it was posted.
 pub fn Core.step(edit self, tasks: [Task], policy: Policy, now: Ticks) {
+  proved require @is_ready_for(policy, now)
+  claim if succeeds { @is_ready_for(policy, now + 1) }
+
   // No task is lost or doubled, whatever the other cores do: the core gives up just the tasks that
   // it posts, and gains just the one that it takes from the queue.
   claim every task: Size {

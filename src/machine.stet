@@ -20,7 +20,12 @@ pub data Run { picks: List<List<Pick>>, waiting: List<Entry>, ticks: Ticks }
 // result.
 pub fn Machine.run_in_turns(self) -> Run {
   var turns = Turns.new(@core_count, @tasks.size)
-  for now in 0..@ticks { turns.tick(@tasks, @policy, now) }
+  for now in 0..@ticks {
+    invariant every one in turns.all { one.is_ready_for(@policy, now) }
+
+    turns.tick(@tasks, @policy, now)
+  }
+
   Turns { all, ready, .. } = take turns
   var picks = List<List<Pick>>()
   for one in take all { picks.push(one.finish(@ticks)) }
@@ -36,6 +41,7 @@ type Turns { all: List<Core>, ready: Unshared, task_count: Size }
 
 fn Turns.new(core_count: CoreCount, task_count: Size) -> Turns {
   claim result.task_count == task_count
+  claim every one in result.all { one.running is none and one.picks.is_empty() }
 
   all = List.filled_by(core_count, number => Core.new(number, core_count, task_count))
   prove every task: Size {
@@ -65,8 +71,9 @@ spec fn passed_none_over(one: Core, now: Int, queue: RunQueue) -> Bool {
 fn Turns.tick(edit self, tasks: [Task], policy: Policy, now: Ticks) {
   // The tasks that each have their place are the whole workload.
   proved require tasks.size == @task_count
-  proved require every one in @all { one.has_not_picked(now) }
+  proved require every one in @all { one.is_ready_for(policy, now) }
   claim @task_count == old @task_count
+  claim every one in @all { one.is_ready_for(policy, now + 1) }
 
   // Every core takes every part of its step.
   claim @all.size == (old @all).size
@@ -79,6 +86,13 @@ fn Turns.tick(edit self, tasks: [Task], policy: Policy, now: Ticks) {
   // No task is left waiting while a core is idle, or after a less urgent one was picked in this
   // tick.
   claim every one in @all { passed_none_over(one, now, @ready.queue) }
+
+  // With preemption, no tick ends with a waiting task more urgent than a running one.
+  claim if policy.preempt {
+    every one in @all {
+      if one.running is some(pick) { @ready.queue.has_none_above(pick.entry.priority) }
+    }
+  }
 
   for edit one in @all { post_in_turn(edit one, edit @ready, tasks, policy, now) }
   for edit one in @all { pick_in_turn(edit one, edit @ready, now) }
@@ -114,12 +128,51 @@ fn pick_in_turn(edit one: Core, edit ready: Unshared, now: Ticks) {
 // Once the least urgent running task has nothing to give way to, neither has any other. Among
 // equals, `find_min_by` finds the lowest-numbered core.
 fn preempt_least_urgent(edit all: List<Core>, edit ready: Unshared, now: Ticks) {
+  proved require every one in all { passed_none_over(one, now, ready.queue) }
+  claim every one in all { passed_none_over(one, now, ready.queue) }
+  claim every one in all { ready.queue.has_none_above(one.urgency()) }
+  claim all.size == (old all).size
+  claim every number, one in all { gave_way_at_most_once(one, (old all)[number], now) }
+  claim every task: Size {
+    all.sum(one => one.copies_of(task)) + ready.queue.copies_of(task)
+      == (old all).sum(one => one.copies_of(task)) + (old ready).queue.copies_of(task)
+  }
+
   while all.find_min_by(one => one.urgency()) is some(number) {
+    invariant all.size == (old all).size
+    invariant every one in all { passed_none_over(one, now, ready.queue) }
+    invariant every at, one in all { gave_way_at_most_once(one, (old all)[at], now) }
+    invariant every task: Size {
+      all.sum(one => one.copies_of(task)) + ready.queue.copies_of(task)
+        == (old all).sum(one => one.copies_of(task)) + (old ready).queue.copies_of(task)
+    }
+
+    prove every one in all { all[number].urgency() <= one.urgency() }
     if not give_way_in_turn(edit all[number], edit ready, now) { return }
   }
 }
 
+// A task that was picked in this tick isn't preempted in it.
+spec fn gave_way_at_most_once(one: Core, earlier: Core, now: Int) -> Bool {
+  identical(one, earlier) or (earlier.has_not_picked(now) and one.has_given_way(earlier, now))
+}
+
 fn give_way_in_turn(edit one: Core, edit ready: Unshared, now: Ticks) -> Bool {
+  claim every task: Size {
+    one.copies_of(task) + ready.queue.copies_of(task)
+      == (old one).copies_of(task) + (old ready).queue.copies_of(task)
+  }
+
+  claim result == not (old ready).queue.has_none_above((old one).urgency())
+  claim if result { one.has_given_way(old one, now) } else { identical(one, old one) }
+  claim ready.queue.has_none_above(one.urgency())
+
+  // Only the list of the preempted task grows.
+  claim every priority: Priority {
+    (result and priority == (old one).urgency())
+      or ready.queue.lists[priority].size <= (old ready).queue.lists[priority].size
+  }
+
   with Ready = edit ready { one.give_way(now) }
 }
 
@@ -131,6 +184,8 @@ pub fn Machine.run_in_parallel(self) -> Run {
     cores.each(@core_count, number => {
       var one = Core.new(number, @core_count, @tasks.size)
       for now in 0..@ticks {
+        invariant one.is_ready_for(@policy, now)
+
         one.step(@tasks, @policy, now)
         lockstep.finish_tick(now)
       }

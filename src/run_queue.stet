@@ -25,6 +25,11 @@ pub spec fn RunQueue.copies_of(self, task: Int) -> Int {
   @lists.sum(list => list.items().count(entry => entry.task == task))
 }
 
+// No waiting task is more urgent than this.
+pub spec fn RunQueue.has_none_above(self, urgency: Int) -> Bool {
+  every priority: Priority { @lists[priority].is_empty() or priority <= urgency }
+}
+
 pub fn RunQueue.new() -> RunQueue {
   claim every priority: Priority { result.lists[priority].is_empty() }
   claim every task: Size { result.copies_of(task) == 0 }
