@@ -17,6 +17,19 @@ pub data Pick { entry: Entry, at: Ticks, ran: Ticks = 0, ended: Ending = :runnin
 
 pub fn Pick.waited(self) -> Ticks { @at - @entry.posted_at }
 
+// The task ran for no more than a slice or what was left of its run, and left its core for the
+// reason given. So it yields when the last of its run is used, and not before.
+pub spec fn Pick.keeps_to(self, policy: Policy) -> Bool {
+  1 <= @ran <= @entry.left
+    and (if policy.slice is some(slice) { @ran <= slice } else { true })
+    and match @ended {
+      :yielded => @ran == @entry.left
+      :sliced => @ran < @entry.left and policy.slice is some(slice) and @ran == slice
+      :preempted => @ran < @entry.left and policy.preempt
+      :running => true
+    }
+}
+
 // What's left of the task's run, as it goes back to the queue if it's interrupted now.
 fn Pick.remainder(self, now: Ticks) -> Entry {
   Entry { ..@entry, posted_at: now, left: @entry.left - (now - @at) }
@@ -45,10 +58,12 @@ pub spec fn Core.copies_of(self, task: Int) -> Int {
 // The priority of the running task. An idle core ranks above them all, as it has none to give up.
 pub fn Core.urgency(self) -> Int { @running?.entry.priority else 256 }
 
-// The core is as its step in the tick before left it: it has yet to pick in this tick, and its task
-// hasn't overrun.
+// The core is as its step in the tick before left it: it has yet to pick in this tick, and no task
+// of its own has overrun.
 pub spec fn Core.is_ready_for(self, policy: Policy, now: Int) -> Bool {
-  @has_not_picked(now) and (@running is none or @is_busy(policy, now - 1))
+  @has_not_picked(now)
+    and (@running is none or @is_busy(policy, now - 1))
+    and every pick in @picks { pick.keeps_to(policy) and pick.ended != :running }
 }
 
 pub spec fn Core.has_not_picked(self, now: Int) -> Bool {
@@ -290,6 +305,12 @@ pub fn Core.give_way(edit self, now: Ticks) -> Bool {
 
 // All of the core's picks, in a run that lasted for this many ticks.
 pub fn Core.finish(take self, ticks: Ticks) -> List<Pick> {
+  claim every policy: Policy {
+    if (old self).is_ready_for(policy, ticks) {
+      every pick in result { pick.keeps_to(policy) }
+    }
+  }
+
   if @running is some(pick) { @stop(pick, :running, ticks) }
   @picks
 }

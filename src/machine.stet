@@ -19,6 +19,10 @@ pub data Run { picks: List<List<Pick>>, waiting: List<Entry>, ticks: Ticks }
 // Preemption comes last. So a pick sees every task of its tick, and a run always has the same
 // result.
 pub fn Machine.run_in_turns(self) -> Run {
+  claim every picks in result.picks {
+    every pick in picks { pick.keeps_to(@policy) }
+  }
+
   var turns = Turns.new(@core_count, @tasks.size)
   for now in 0..@ticks {
     invariant every one in turns.all { one.is_ready_for(@policy, now) }
@@ -178,6 +182,10 @@ fn give_way_in_turn(edit one: Core, edit ready: Unshared, now: Ticks) -> Bool {
 
 // Each core has a thread of its own. Within a tick they race, so two runs may differ.
 pub fn Machine.run_in_parallel(self) -> Run {
+  claim before Results.hand_in(_, picks) {
+    every pick in picks { pick.keeps_to(@policy) }
+  }
+
   with Ready = RunQueue.new(),
       Lockstep = Barrier.new(@core_count),
       Results = PickLists.new(@core_count) {
