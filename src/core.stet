@@ -55,6 +55,17 @@ pub spec fn Core.copies_of(self, task: Int) -> Int {
     + @sleeping.items().count(timer => timer.task == task)
 }
 
+// The ticks for which the task has run here, less a whole run for each time that it yielded here,
+// and less what it had had of its run when it was picked, if it's running here.
+pub spec fn Core.balance_of(self, task: Int, run: Int) -> Int {
+  @picks.sum(pick => pick.balance_of(task, run))
+    - if @running is some(pick) { pick.entry.progress_of(task, run) } else { 0 }
+}
+
+spec fn Pick.balance_of(self, task: Int, run: Int) -> Int {
+  if @entry.task != task { 0 } else if @ended == :yielded { @ran - run } else { @ran }
+}
+
 // The priority of the running task. An idle core ranks above them all, as it has none to give up.
 pub fn Core.urgency(self) -> Int { @running?.entry.priority else 256 }
 

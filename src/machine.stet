@@ -3,7 +3,7 @@ import cores
 import ./bitmap { Priority }
 import ./core { Core, Pick, Policy }
 import ./lockstep { Barrier, Lockstep }
-import ./run_queue { Entry, RunQueue, Ticks }
+import ./run_queue { Entry, RunQueue, Span, Ticks }
 import ./shared_queue { Ready, Unshared }
 import ./workload { Task }
 
@@ -25,6 +25,7 @@ pub fn Machine.run_in_turns(self) -> Run {
 
   var turns = Turns.new(@core_count, @tasks.size)
   for now in 0..@ticks {
+    invariant turns.has_exact_runs(@tasks)
     invariant every one in turns.all { one.is_ready_for(@policy, now) }
 
     turns.tick(@tasks, @policy, now)
@@ -46,6 +47,7 @@ type Turns { all: List<Core>, ready: Unshared, task_count: Size }
 fn Turns.new(core_count: CoreCount, task_count: Size) -> Turns {
   claim result.task_count == task_count
   claim every one in result.all { one.running is none and one.picks.is_empty() }
+  claim every task: Size, run: Span { surplus(result.all, result.ready.queue, task, run) == 0 }
 
   all = List.filled_by(core_count, number => Core.new(number, core_count, task_count))
   prove every task: Size {
@@ -72,10 +74,23 @@ spec fn passed_none_over(one: Core, now: Int, queue: RunQueue) -> Bool {
   }
 }
 
+// How many more ticks the task has run for, on all the cores, than it should have: a whole run for
+// each time that it has yielded, and the part that's gone from its current one.
+spec fn surplus(all: [Core], queue: RunQueue, task: Int, run: Int) -> Int {
+  all.sum(one => one.balance_of(task, run)) - queue.progress_of(task, run)
+}
+
+// No interruption, and no move to another core, has added a tick to a task's run or taken one off.
+spec fn Turns.has_exact_runs(self, tasks: [Task]) -> Bool {
+  every task, details in tasks { surplus(@all, @ready.queue, task, details.run) == 0 }
+}
+
 fn Turns.tick(edit self, tasks: [Task], policy: Policy, now: Ticks) {
   // The tasks that each have their place are the whole workload.
   proved require tasks.size == @task_count
   proved require every one in @all { one.is_ready_for(policy, now) }
+  proved require @has_exact_runs(tasks)
+  claim @has_exact_runs(tasks)
   claim @task_count == old @task_count
   claim every one in @all { one.is_ready_for(policy, now + 1) }
 
@@ -104,9 +119,15 @@ fn Turns.tick(edit self, tasks: [Task], policy: Policy, now: Ticks) {
 }
 
 fn post_in_turn(edit one: Core, edit ready: Unshared, tasks: [Task], policy: Policy, now: Ticks) {
+  proved require one.is_ready_for(policy, now)
   claim every task: Size {
     one.copies_of(task) + ready.queue.copies_of(task)
       == (old one).copies_of(task) + (old ready).queue.copies_of(task)
+  }
+
+  claim every task, details in tasks {
+    one.balance_of(task, details.run) - ready.queue.progress_of(task, details.run)
+      == (old one).balance_of(task, details.run) - (old ready).queue.progress_of(task, details.run)
   }
 
   with Ready = edit ready { one.post_due_tasks(tasks, policy, now) }
@@ -117,6 +138,11 @@ fn pick_in_turn(edit one: Core, edit ready: Unshared, now: Ticks) {
   claim every task: Size {
     one.copies_of(task) + ready.queue.copies_of(task)
       == (old one).copies_of(task) + (old ready).queue.copies_of(task)
+  }
+
+  claim every task: Size, run: Span {
+    one.balance_of(task, run) - ready.queue.progress_of(task, run)
+      == (old one).balance_of(task, run) - (old ready).queue.progress_of(task, run)
   }
 
   claim passed_none_over(one, now, ready.queue)
@@ -142,6 +168,10 @@ fn preempt_least_urgent(edit all: List<Core>, edit ready: Unshared, now: Ticks) 
       == (old all).sum(one => one.copies_of(task)) + (old ready).queue.copies_of(task)
   }
 
+  claim every task: Size, run: Span {
+    surplus(all, ready.queue, task, run) == surplus(old all, (old ready).queue, task, run)
+  }
+
   while all.find_min_by(one => one.urgency()) is some(number) {
     invariant all.size == (old all).size
     invariant every one in all { passed_none_over(one, now, ready.queue) }
@@ -149,6 +179,10 @@ fn preempt_least_urgent(edit all: List<Core>, edit ready: Unshared, now: Ticks) 
     invariant every task: Size {
       all.sum(one => one.copies_of(task)) + ready.queue.copies_of(task)
         == (old all).sum(one => one.copies_of(task)) + (old ready).queue.copies_of(task)
+    }
+
+    invariant every task: Size, run: Span {
+      surplus(all, ready.queue, task, run) == surplus(old all, (old ready).queue, task, run)
     }
 
     prove every one in all { all[number].urgency() <= one.urgency() }
@@ -165,6 +199,11 @@ fn give_way_in_turn(edit one: Core, edit ready: Unshared, now: Ticks) -> Bool {
   claim every task: Size {
     one.copies_of(task) + ready.queue.copies_of(task)
       == (old one).copies_of(task) + (old ready).queue.copies_of(task)
+  }
+
+  claim every task: Size, run: Span {
+    one.balance_of(task, run) - ready.queue.progress_of(task, run)
+      == (old one).balance_of(task, run) - (old ready).queue.progress_of(task, run)
   }
 
   claim result == not (old ready).queue.has_none_above((old one).urgency())

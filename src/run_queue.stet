@@ -11,6 +11,11 @@ pub type Span = Int where 1 <= it <= 1 << 56
 // run before it yields.
 pub data Entry { task: Size, priority: Priority, posted_at: Ticks, left: Span }
 
+// If this entry is for the task, the part of its run that it has had already.
+pub spec fn Entry.progress_of(self, task: Int, run: Int) -> Int {
+  if @task == task { run - @left } else { 0 }
+}
+
 pub type RunQueue { pub readonly lists: List<Deque<Entry>>, pub readonly bitmap: Bitmap }
   where lists.size == 256
   // A priority's bit is set exactly when its list isn't empty.
@@ -25,6 +30,10 @@ pub spec fn RunQueue.copies_of(self, task: Int) -> Int {
   @lists.sum(list => list.items().count(entry => entry.task == task))
 }
 
+pub spec fn RunQueue.progress_of(self, task: Int, run: Int) -> Int {
+  @lists.sum(list => list.items().sum(entry => entry.progress_of(task, run)))
+}
+
 // No waiting task is more urgent than this.
 pub spec fn RunQueue.has_none_above(self, urgency: Int) -> Bool {
   every priority: Priority { @lists[priority].is_empty() or priority <= urgency }
@@ -33,6 +42,7 @@ pub spec fn RunQueue.has_none_above(self, urgency: Int) -> Bool {
 pub fn RunQueue.new() -> RunQueue {
   claim every priority: Priority { result.lists[priority].is_empty() }
   claim every task: Size { result.copies_of(task) == 0 }
+  claim every task: Size, run: Span { result.progress_of(task, run) == 0 }
 
   RunQueue { lists: List.filled(256, Deque<Entry>()), bitmap: Bitmap.new() }
 }
@@ -47,6 +57,10 @@ pub fn RunQueue.post(edit self, entry: Entry) {
 
   claim every task: Size {
     @copies_of(task) == (old self).copies_of(task) + Int(task == entry.task)
+  }
+
+  claim every task: Size, run: Span {
+    @progress_of(task, run) == (old self).progress_of(task, run) + entry.progress_of(task, run)
   }
 
   @lists[entry.priority].push_back(entry)
@@ -76,6 +90,10 @@ pub fn RunQueue.remove_first(edit self, priority: Priority) -> Entry {
 
   claim every task: Size {
     @copies_of(task) == (old self).copies_of(task) - Int(task == result.task)
+  }
+
+  claim every task: Size, run: Span {
+    @progress_of(task, run) == (old self).progress_of(task, run) - result.progress_of(task, run)
   }
 
   entry = @lists[priority].pop_front() else panic("the list was required to have a task")
