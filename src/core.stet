@@ -163,10 +163,11 @@ pub spec fn Core.has_recorded(self, earlier: Core, policy: Policy, now: Int) -> 
 spec fn Core.has_stopped(self, pick: Pick, ended: Ending, earlier: Core, now: Int) -> Bool {
   @picks.last() is some(record)
     and @picks == earlier.picks + [record]
-    and record.entry == pick.entry
-    and record.at == pick.at
-    and record.ran == now - pick.at
-    and record.ended == ended
+    and record.records(pick, ended, now)
+}
+
+spec fn Pick.records(self, pick: Pick, ended: Ending, now: Int) -> Bool {
+  @entry == pick.entry and @at == pick.at and @ran == now - pick.at and @ended == ended
 }
 
 // The task is posted at its own priority with its whole run ahead, and its wait starts now.
@@ -316,6 +317,15 @@ pub fn Core.give_way(edit self, now: Ticks) -> Bool {
 
 // All of the core's picks, in a run that lasted for this many ticks.
 pub fn Core.finish(take self, ticks: Ticks) -> List<Pick> {
+  // No pick is left out, not even the one that's still running.
+  claim if old @running is some(pick) {
+    result.last() is some(record)
+      and result == old @picks + [record]
+      and record.records(pick, :running, ticks)
+  } else {
+    result == old @picks
+  }
+
   claim every policy: Policy {
     if (old self).is_ready_for(policy, ticks) {
       every pick in result { pick.keeps_to(policy) }
