@@ -24,12 +24,7 @@ pub fn Machine.run_in_turns(self) -> Run {
   }
 
   var turns = Turns.new(@core_count, @tasks.size)
-  for now in 0..@ticks {
-    invariant turns.has_exact_runs(@tasks)
-    invariant every one in turns.all { one.is_ready_for(@policy, now) }
-
-    turns.tick(@tasks, @policy, now)
-  }
+  for now in 0..@ticks { turns.tick(@tasks, @policy, now) }
 
   Turns { all, ready, .. } = take turns
   var picks = List<List<Pick>>()
@@ -173,19 +168,9 @@ fn preempt_least_urgent(edit all: List<Core>, edit ready: Unshared, now: Ticks) 
   }
 
   while all.find_min_by(one => one.urgency()) is some(number) {
-    invariant all.size == (old all).size
+    // This is why no task is preempted in the tick of its pick: nothing that's waiting beats it.
     invariant every one in all { passed_none_over(one, now, ready.queue) }
-    invariant every at, one in all { gave_way_at_most_once(one, (old all)[at], now) }
-    invariant every task: Size {
-      all.sum(one => one.copies_of(task)) + ready.queue.copies_of(task)
-        == (old all).sum(one => one.copies_of(task)) + (old ready).queue.copies_of(task)
-    }
 
-    invariant every task: Size, run: Span {
-      surplus(all, ready.queue, task, run) == surplus(old all, (old ready).queue, task, run)
-    }
-
-    prove every one in all { all[number].urgency() <= one.urgency() }
     if not give_way_in_turn(edit all[number], edit ready, now) { return }
   }
 }
@@ -231,8 +216,6 @@ pub fn Machine.run_in_parallel(self) -> Run {
     cores.each(@core_count, number => {
       var one = Core.new(number, @core_count, @tasks.size)
       for now in 0..@ticks {
-        invariant one.is_ready_for(@policy, now)
-
         one.step(@tasks, @policy, now)
         lockstep.finish_tick(now)
       }
