@@ -341,7 +341,9 @@ fn Core.stop(edit self, pick: Pick, ended: Ending, now: Ticks) {
   @running = none
 }
 
-fn Core.yield_if_due(edit self, tasks: [Task], now: Ticks) {
+// This runs on every core in every tick, and mostly does nothing, so the call would be most of its
+// cost.
+inline fn Core.yield_if_due(edit self, tasks: [Task], now: Ticks) {
   claim every task: Size { @copies_of(task) == (old self).copies_of(task) }
 
   if @running is some(pick) and now - pick.at >= pick.entry.left {
