@@ -21,17 +21,10 @@
   own if that has used up its slice, and then picks if it's free. So a task with no sleep goes to the
   back of its list before the next pick.
 - Only `--slice` and `--preempt` interrupt a running task, and a waiting task's priority never rises.
-- An interrupted task is posted in that tick, which starts a new wait. Any core may pick it, and it
-  then runs what's left of its RUN.
-- Each pick starts a whole slice. A task whose RUN ends as its slice does just yields.
-- With `--preempt`, a task gives way only to a strictly more urgent one. In turns, the least urgent
-  running task goes first, and among equals the one on the lowest-numbered core. A racing core that's
-  still busy after its posts looks once, and its look, pick and post are one step.
 - A task whose RUN or slice is up has left its core before anything can preempt it, so it counts as
   `yielded` or `sliced`. A core picks at most once in a tick, so every pick runs for at least a tick.
-- With either option, the report says how long each pick ran and how it ended, and where each task's
-  time went. A pick that held its core in the last tick is `running`, even if its RUN or slice ends
-  with that tick, and isn't counted as an interruption.
+- A pick that held its core in the last tick isn't counted as an interruption, and is `running` even
+  if its RUN or slice ends with that tick.
 - `--slice` has the range of a RUN, which is 1 to 2^56.
 - Every task first wakes at tick 0. Racing or in turns, tasks wake on the cores and in the order that
   README.md gives for turns, and any core may pick them.

@@ -10,9 +10,9 @@ summary word and then in the word of one group of 16 priorities.
     out/runqueue --help
     out/runqueue --cores 8 --random 60 --ticks 1000 --limit 50
 
-Time is counted in ticks. A task is written `PRIORITY:RUN:SLEEP`: once picked, it runs for RUN
-ticks, yields, sleeps for SLEEP ticks, and is posted again. 255 is the most urgent priority. Here two
-urgent tasks that never sleep starve a third:
+Time is counted in ticks. A task is written `PRIORITY:RUN:SLEEP`: each time that it wakes, it runs
+for RUN ticks, yields, sleeps for SLEEP ticks, and is posted again. 255 is the most urgent priority.
+Here two urgent tasks that never sleep starve a third:
 
     $ out/runqueue --cores 1 --ticks 8 --limit 5 200:3:0 200:3:0 5:1:0
     Tasks:
@@ -51,14 +51,74 @@ more urgent. Take this run:
     out/runqueue --cores 2 --ticks 100 1:100:0 255:100:0 1:100:0 255:100:0
 
 Both tasks of priority 1 wake on core 0, and both of 255 on core 1. If core 0 picks before core 1
-has posted, it gets priority 1, the most urgent in the queue at that moment. Nothing preempts that
-task, so one of 255 waits for the whole run. That's the race, and not a bug in the queue, though the
-report shows both the post and the pick at tick 0. With `--in-turns`, both cores pick a task of 255.
+has posted, it gets priority 1, the most urgent in the queue at that moment. Without `--preempt`
+it keeps that task, so one of 255 waits for the whole run. That's the race, and not a bug in the
+queue, though the report shows both the post and the pick at tick 0. With `--in-turns`, both cores
+pick a task of 255.
+
+## Interrupting a task
+
+With `--cores 1 --ticks 100 255:1:4 1:50:0`, priority 255 waits 46 ticks behind priority 1. With
+`--preempt`, a running task gives way to a strictly more urgent one, and 255 never waits:
+
+    $ out/runqueue --cores 1 --ticks 100 --preempt 255:1:4 1:50:0
+    ...
+    Picks of core 0:
+    tick  task  priority  waited  ran      ended
+       0     0       255       0    1    yielded
+       1     1         1       1    4  preempted
+       5     0       255       0    1    yielded
+    ...
+      96     1         1       1    4    running
+
+    Ticks waited at each priority:
+    priority  picks  still waiting  longest  mean
+         255     20              0        0   0.0
+           1     21              0        1   1.0
+
+    Tasks that waited longer than 10 ticks: none
+
+    Where each task's time went:
+    task  priority  ran  waited  slept  sliced  preempted
+       0       255   20       0     80       0          0
+       1         1   80      20      0       0         19
+
+That doesn't help a short task behind a long one of its own priority, as in `5:1:4 5:50:0`. But
+`--slice N` interrupts any task that has run N ticks since its pick, even if nothing is waiting, and
+with `--slice 5` the longest wait there falls from 46 ticks to 1. A task whose RUN ends as its slice
+does just yields.
+
+The options work alone or together. An interrupted task doesn't sleep. It goes to the back of its
+priority's list in that tick, which starts a new wait. Any core may pick it, and it then runs what's
+left of its RUN.
+
+With either option, each pick says for how many ticks the task `ran`, and how that `ended`:
+`yielded`, `sliced`, `preempted`, or `running` if it held the core in the last tick. In the last
+section, a task's `ran`, `waited` and `slept` add up to `--ticks`, and `sliced` and `preempted` count
+its interruptions.
+
+A core posts a sliced task after the tasks that wake on it, which in turns is in round 1. In turns,
+`--preempt` adds a round:
+
+3. While a waiting task is more urgent than the least urgent running one, that one is interrupted
+   and its core picks. Among equals, the one on the lowest-numbered core goes first.
+
+A racing core knows only the queue and its own task. If it's still busy after its posts, it looks
+once, and if a more urgent task is waiting, it picks and posts its own, all in one step. So a race
+can differ from turns in two ways:
+
+- A core may give up its task while another is idle or runs something less urgent. In
+  `--cores 2 --ticks 10000 --preempt 1:10000:0 9:1:2` there's a core for each task, and in turns
+  nothing is preempted. In a race, the busy core may see priority 9 before the idle one picks it.
+- A core may look just before another posts. The tick can then end with a task waiting that's more
+  urgent than a running one, until the cores look again in the next tick.
+
+## Size and speed
 
 A run may have at most 1000000 tasks, given and random together, and its cores times its ticks may
 come to at most 10000000. A larger one is refused at the start, with exit code 2. Every pick is kept
 until the report is printed, so the largest run, in which one core picks in each of ten million
-ticks, needs about 3 GB of memory.
+ticks, needs about 3 GB of memory, or about 5 GB with `--slice` or `--preempt`.
 
 Racing is slow with many more cores than the computer has: on four CPUs, a tick of 256 cores takes
 about 5 ms, a hundred times as long as in turns, so their longest run takes over three minutes. Each
@@ -76,15 +136,21 @@ The queue:
 - A pick takes the oldest task of the most urgent priority, moves no other task, and finds none only
   if the queue is empty. That's proved of a pick that has the queue to itself. That the lock keeps
   racing cores out meanwhile is only tested.
+- A busy core's look gives up its task only for a strictly more urgent one, which it takes as a pick
+  would. Its own goes to the back of its list, and no other task moves. That too is proved with the
+  queue to itself.
 - The list of tasks left waiting has every task in the queue, once, with the most urgent first and
   equal ones in the order of their posts.
 
 A core's tick, whatever the other cores do:
 - It loses no task and doubles none. The core gives up just the tasks that it posts, and gains just
   the one that it picks.
-- A task runs and sleeps for just as long as it asks, and is then posted at its own priority.
-- The core picks exactly when it's free, and only after it has posted the tasks that woke on it. It
-  runs and records the task that it picked.
+- A task sleeps for just as long as it asks, and is then posted at its own priority, with its whole
+  RUN ahead. It yields just when the last of that is used. Only the two options interrupt it, and it
+  is then posted at the same priority, with exactly what it has left.
+- The core picks exactly when it's free. With `--preempt` a busy one looks once, and without it
+  never. It does either only after it has posted the tasks that woke on it. It runs and records the
+  task that it picked, with how long it ran and why it left.
 
 A whole run:
 - It never starts with more tasks, or more cores times ticks, than the limits allow, and the check
@@ -93,8 +159,12 @@ A whole run:
   on one, or once in the queue.
 - With `--in-turns`, no task is picked in a tick while a more urgent one is left waiting at the end
   of that tick, and no core ends a tick idle while a task is waiting.
-- For racing cores, the proofs stop at one core's tick and one call of the queue, and the whole run
-  is only tested.
+- With `--in-turns` and `--preempt`, no tick ends with a waiting task more urgent than a running one.
+- No task runs for more than a slice after one pick, racing or in turns.
+- With `--in-turns`, a task runs for exactly its RUN between waking and yielding, however often it's
+  interrupted and on whichever cores.
+- For racing cores, the other proofs stop at one core's tick and one call of the queue, and the whole
+  run is only tested.
 - For each priority and each task, the number of picks, the number still waiting, the times over the
   limit, the total wait and the longest are exactly those of the run's recorded picks and the tasks
   left waiting. So a task is marked as having waited too long if it did, and only then, even if it
@@ -103,13 +173,16 @@ A whole run:
 - A mean is the true mean of those waits, to the nearest tenth.
 
 ## What's only tested
-- A pick finds a priority and removes its first task as one step. Racing cores' posts and picks are
-  checked to fit some sequential order, with the bits matching the lists at every step.
+- A pick finds a priority and removes its first task as one step, and a busy core's look, pick and
+  post are one step too. Racing cores' calls are checked to fit some sequential order, with the bits
+  matching the lists at every step.
 - Every core takes one step in every tick, and racing cores keep to the same tick. Runs in turns are
-  compared with a plain simulation, which also checks the order of the cores in each round, and of
-  tasks that wake together. Racing runs are checked for lost, doubled and passed-over tasks, both in
-  simulated orders and on up to 256 real threads.
-- The report. Its two summaries are compared with a plain count, on generated runs and on real ones.
+  compared with a plain simulation, which also checks the order of the cores in each round, the
+  order of a core's posts, and which task is preempted first. Racing runs are checked for lost,
+  doubled and passed-over tasks, and for runs of the wrong length, both in simulated orders and on up
+  to 256 real threads.
+- The report, and that each task's times add up. Its three summaries are compared with a plain
+  count, on generated runs and on real ones.
 - The command line, the exit codes and the random tasks.
 
 ## What's checked at run time
