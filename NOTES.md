@@ -1,5 +1,14 @@
 # Notes
 
+## Open questions
+- **Should `--warm-up` hide a task that waited too long?** Its ticket leaves every wait that began
+  before tick N out of the statistics, but doesn't name rule 6. A task that's never picked has just
+  one wait, from tick 0, so `--cores 1 --ticks 100 --warm-up 1 9:1:0 3:1:0` would say that no task
+  waited too long while task 1 starves. So rule 6 is kept: a task whose only waits over the limit
+  began in the warm-up is still listed, with the `times` and `longest` of those waits. The
+  alternative is to limit rule 6 to the waits that are kept. The opening rush would then put no task
+  on that list, but no task that was never picked would be on it either.
+
 ## Rules that must always hold
 1. A pick gives a task of the most urgent priority that has one waiting at that moment.
 2. Tasks of one priority come out in the order in which they were posted.
@@ -15,6 +24,8 @@
 10. However often it's interrupted, and on whichever cores, a task runs for exactly its RUN ticks
     between waking and yielding, and never for more than a slice after one pick.
 11. In turns with `--preempt`, no tick ends with a waiting task more urgent than a running one.
+12. A warm-up changes nothing in the run itself: in turns, the picks are the same for every N.
+13. A wait counts whole or not at all. It's never cut short at the end of the warm-up.
 
 ## Other rules
 - In each tick, a core lets its task yield if it's due, posts the tasks that wake on it, posts its
@@ -32,6 +43,10 @@
   the queue faulty.
 - A wait runs from the post to the pick. One that's unfinished when the run ends counts up to that
   end, in the mean, in the longest wait and against the limit.
+- `--warm-up N` leaves every wait that began before tick N out of the figures of each priority, and
+  out of the `times` and `longest` of a task that has a later wait over the limit. The rest of the
+  report covers the whole run, and begins by giving N if that's above 0.
+- N is 0 by default. One below 0, or not less than `--ticks`, is a bad command line.
 - A wait of exactly the limit isn't over it.
 - A mean is rounded to the nearest tenth, and one that's halfway goes up.
 - Random tasks are numbered after the given ones. Each has a priority from 0 to 255, a run of 1 to 4
