@@ -7,9 +7,20 @@ import ./time_use
 import ./waits { Waits }
 import ./workload { Task }
 
-pub fn render(run: Run, tasks: [Task], limit: Ticks, policy: Policy = Policy {}) -> Text {
-  measured = waits.measure(run, tasks.size, limit)
-  var report = "{task_section(tasks)}\n"
+pub fn render(
+  run: Run,
+  tasks: [Task],
+  limit: Ticks,
+  policy: Policy = Policy {},
+  warm_up: Ticks = 0,
+) -> Text {
+  measured = waits.measure(run, tasks.size, limit, warm_up)
+  var report = ""
+  if warm_up > 0 {
+    report.add("Warm-up: {warm_up.with_noun("tick", "ticks")}\n\n")
+  }
+
+  report.add("{task_section(tasks)}\n")
   for number, picks in run.picks { report.add("{core_section(number, picks, policy)}\n") }
   report.add("{priority_section(measured)}\n")
   report.add(over_limit_section(measured, tasks))
@@ -40,7 +51,7 @@ fn pick_row(pick: Pick, policy: Policy) -> List<Text> {
 
 fn priority_section(measured: Waits) -> Text {
   var rows = List<List<Text>>()
-  for priority, tally in reverse measured.by_priority {
+  for priority, tally in reverse measured.kept_by_priority {
     if tally.count() == 0 { continue }
     rows.push(
       cells([priority, tally.picked, tally.still_waiting, tally.longest]) + [tally.mean().text()]
@@ -56,9 +67,9 @@ fn priority_section(measured: Waits) -> Text {
 
 fn over_limit_section(measured: Waits, tasks: [Task]) -> Text {
   var rows = List<List<Text>>()
-  for task, tally in measured.by_task {
-    if tally.over_limit == 0 { continue }
-    ever_picked: Text = if tally.picked > 0 { "yes" } else { "no" }
+  for task, whole_run in measured.by_task {
+    tally = measured.over_limit(task) else continue
+    ever_picked: Text = if whole_run.picked > 0 { "yes" } else { "no" }
     rows.push(cells([task, tasks[task].priority, tally.over_limit, tally.longest]) + [ever_picked])
   }
 

@@ -52,17 +52,24 @@ test "a report says when no task waited too long" {
   expect render(sample_run(), tasks, 4).ends_with("\nTasks that waited longer than 4 ticks: none\n")
 }
 
+test "a report begins with its warm-up" {
+  (warm_up, line) = each((1, "Warm-up: 1 tick"), (3, "Warm-up: 3 ticks"))
+  expect render(sample_run(), tasks, 1, warm_up: warm_up).starts_with("{line}\n\nTasks:\n")
+}
+
 type TaskNumber = Int where 0 <= it < 4
 type Wait = Int where 0 <= it <= 1000
 
 // A task's stay in the queue, which a pick or the end of the run cut off.
 data Stay { task: TaskNumber, waited: Wait, is_picked: Bool }
 
+fn Stay.began(self) -> Ticks { 1000 - @waited }
+
 fn run_of(stays: [Stay], workload: [Task]) -> Run {
   var run = Run { picks: [[], []], waiting: [], ticks: 1000 }
   for index, stay in stays {
     priority = workload[stay.task].priority
-    entry = Entry { task: stay.task, priority, posted_at: 1000 - stay.waited, left: 1 }
+    entry = Entry { task: stay.task, priority, posted_at: stay.began(), left: 1 }
     if stay.is_picked {
       run.picks[index % 2].push(Pick { entry, at: 1000 })
     } else {
@@ -83,22 +90,34 @@ fn rows_of(report: Str, title: Str) -> List<Text> {
 
 fn longest(stays: [Stay]) -> Int { stays.map(stay => stay.waited).max() else 0 }
 
+// No warm-up, one that ends just as each stay begins, and one that ends a tick later.
+fn warm_ups(stays: [Stay]) -> List<Ticks> {
+  var ticks: List<Ticks> = [0]
+  for stay in stays { ticks.append([stay.began(), stay.began() + 1]) }
+  ticks
+}
+
 test "a report lists just the tasks that waited too long" (
   levels: [Level; 4],
   stays: List<Stay>,
   limit: Wait,
 ) {
   workload = levels.map(level => Task { priority: level.priority, run: 1, sleep: 0 })
-  var expected = List<Text>()
-  for number, task in workload {
-    own = stays.filter(stay => stay.task == number)
-    late = own.filter(stay => stay.waited > limit)
-    ever_picked = if own.any(stay => stay.is_picked) { "yes" } else { "no" }
-    if late.is_empty() { continue }
-    expected.push("{number} {task.priority} {late.size} {longest(late)} {ever_picked}")
-  }
+  run = run_of(stays, workload)
+  for warm_up in warm_ups(stays) {
+    var expected = List<Text>()
+    for number, task in workload {
+      own = stays.filter(stay => stay.task == number)
+      late = own.filter(stay => stay.waited > limit)
+      ever_picked = if own.any(stay => stay.is_picked) { "yes" } else { "no" }
+      if late.is_empty() { continue }
+      kept = late.filter(stay => stay.began() >= warm_up)
+      shown = if kept.is_empty() { late } else { kept }
+      expected.push("{number} {task.priority} {shown.size} {longest(shown)} {ever_picked}")
+    }
 
-  expect rows_of(render(run_of(stays, workload), workload, limit), "Tasks that waited") == expected
+    expect rows_of(render(run, workload, limit, warm_up: warm_up), "Tasks that waited") == expected
+  }
 }
 
 // The mean to the nearest tenth, with a half rounded up, in whole numbers so that it's exact.
@@ -112,15 +131,18 @@ test "a report has the figures of each priority that was posted" (
   stays: List<Stay>,
 ) {
   workload = levels.map(level => Task { priority: level.priority, run: 1, sleep: 0 })
-  var expected = List<Text>()
-  for level in reverse Level.all {
-    own = stays.filter(stay => levels[stay.task] == level)
-    if own.is_empty() { continue }
-    picks = own.count(stay => stay.is_picked)
-    expected.push("{level.priority} {picks} {own.size - picks} {longest(own)} {mean(own)}")
-  }
+  run = run_of(stays, workload)
+  for warm_up in warm_ups(stays) {
+    var expected = List<Text>()
+    for level in reverse Level.all {
+      own = stays.filter(stay => levels[stay.task] == level and stay.began() >= warm_up)
+      if own.is_empty() { continue }
+      picks = own.count(stay => stay.is_picked)
+      expected.push("{level.priority} {picks} {own.size - picks} {longest(own)} {mean(own)}")
+    }
 
-  expect rows_of(render(run_of(stays, workload), workload, 0), "Ticks waited") == expected
+    expect rows_of(render(run, workload, 0, warm_up: warm_up), "Ticks waited") == expected
+  }
 }
 
 // Generated stays seldom have a mean that's near a tie, so this tries every fraction.
@@ -147,7 +169,7 @@ test "with either option and no tasks, the last section says none" {
 type Few = Int where 1 <= it <= 5
 
 // This looks at what each task was doing in each tick, so the three times add up to the run's
-// ticks.
+// ticks, whatever the warm-up.
 test "a report says where each task's time went" (
   core_count: Few,
   shapes: [(Level, Few, Few); 6],
@@ -179,5 +201,7 @@ test "a report says where each task's time went" (
     expected.push("{number} {task.priority} {ran} {waited} {slept} {sliced} {preempted}")
   }
 
-  expect rows_of(render(run, workload, 0, policy), "Where each task's") == expected
+  for warm_up in [0, 1, 7, 19] {
+    expect rows_of(render(run, workload, 0, policy, warm_up), "Where each task's") == expected
+  }
 }

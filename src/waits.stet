@@ -67,15 +67,28 @@ fn Tally.add(edit self, waited: Ticks, ending: Ending, limit: Ticks) {
   @longest = max(@longest, waited)
 }
 
+// A wait is kept if it began at the tick `warm_up` or later. `by_task` covers the whole run.
 pub type Waits {
-  pub readonly by_priority: List<Tally>,
+  pub readonly kept_by_priority: List<Tally>,
+  kept_by_task: List<Tally>,
   pub readonly by_task: List<Tally>,
   pub readonly limit: Ticks,
+  warm_up: Ticks,
   stays: ProofOnly<List<Stay>> = proof_only([]),
 }
-  // The figures of each priority and each task are exactly those of its own stays.
-  claim every priority, tally in @by_priority {
-    tally.sums_up(@stays.filter(stay => stay.entry.priority == priority), @limit)
+  // The figures of each priority and each task are exactly those of its own stays. Each stay counts
+  // whole or not at all.
+  claim every priority, tally in @kept_by_priority {
+    tally.sums_up(
+      @stays.filter(stay => stay.entry.priority == priority and stay.entry.posted_at >= @warm_up),
+      @limit,
+    )
+  }
+  claim every task, tally in @kept_by_task {
+    tally.sums_up(
+      @stays.filter(stay => stay.entry.task == task and stay.entry.posted_at >= @warm_up),
+      @limit,
+    )
   }
   claim every task, tally in @by_task {
     tally.sums_up(@stays.filter(stay => stay.entry.task == task), @limit)
@@ -83,19 +96,31 @@ pub type Waits {
 
 fn Waits.add(edit self, entry: Entry, until: Ticks, ending: Ending) {
   waited = until - entry.posted_at
-  @by_priority[entry.priority].add(waited, ending, @limit)
+  if entry.posted_at >= @warm_up {
+    @kept_by_priority[entry.priority].add(waited, ending, @limit)
+    @kept_by_task[entry.task].add(waited, ending, @limit)
+  }
+
   @by_task[entry.task].add(waited, ending, @limit)
   @stays = proof_only(@stays + [Stay { entry, waited, ending }])
 }
 
-spec fn Waits.reports(self, entry: Entry, until: Int) -> Bool {
-  until - entry.posted_at <= @limit
-    or (entry.task < @by_task.size and @by_task[entry.task].over_limit > 0)
+// The figures that the task is listed with, if it waited too long. They're those of its kept waits,
+// unless that would hide it: a task that starves has only the wait that began at tick 0.
+pub fn Waits.over_limit(self, task: Size) -> Tally? {
+  if @kept_by_task[task].over_limit > 0 { return @kept_by_task[task] }
+  if @by_task[task].over_limit > 0 { @by_task[task] } else { none }
 }
 
-pub fn measure(run: Run, task_count: Size, limit: Ticks) -> Waits {
-  // No task that waited too long is missed, whether or not it was ever picked.
-  claim result.limit == limit
+spec fn Waits.reports(self, entry: Entry, until: Int) -> Bool {
+  until - entry.posted_at <= @limit
+    or (entry.task < @by_task.size and @over_limit(entry.task) is not none)
+}
+
+pub fn measure(run: Run, task_count: Size, limit: Ticks, warm_up: Ticks = 0) -> Waits {
+  // No task that waited too long is missed, whether or not it was ever picked, and whatever the
+  // warm-up.
+  claim result.limit == limit and result.warm_up == warm_up
   claim every picks in run.picks {
     every pick in picks { result.reports(pick.entry, pick.at) }
   }
@@ -103,14 +128,17 @@ pub fn measure(run: Run, task_count: Size, limit: Ticks) -> Waits {
   claim every entry in run.waiting { result.reports(entry, run.ticks) }
 
   // Every priority and task has a tally, and each stay of the run is added up once.
-  claim result.by_priority.size == 256 and result.by_task.size == task_count
+  claim result.kept_by_priority.size == 256
+  claim result.kept_by_task.size == task_count and result.by_task.size == task_count
   claim result.stays
     == run.picks.flat_map(picks => picked_stays(picks)) + unfinished_stays(run.waiting, run.ticks)
 
   var waits = Waits {
-    by_priority: List.filled(256, Tally {}),
+    kept_by_priority: List.filled(256, Tally {}),
+    kept_by_task: List.filled(task_count, Tally {}),
     by_task: List.filled(task_count, Tally {}),
     limit,
+    warm_up,
   }
 
   for picks in run.picks {

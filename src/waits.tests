@@ -17,7 +17,7 @@ fn sample_run() -> Run {
 }
 
 test "a priority's waits add up across tasks and cores" {
-  tally = measure(sample_run(), 3, 1).by_priority[9]
+  tally = measure(sample_run(), 3, 1).kept_by_priority[9]
   expect tally == Tally { picked: 3, still_waiting: 1, over_limit: 2, total: 8, longest: 5 }
   expect tally.mean() == 2.0
 }
@@ -37,4 +37,33 @@ test times_over {
   4  => [0, 1, 1]
   5  => [0, 0, 1]
   10 => [0, 0, 0]
+}
+
+fn kept_of_priority_9(warm_up: Ticks) -> Tally {
+  measure(sample_run(), 3, 1, warm_up).kept_by_priority[9]
+}
+
+// Its waits are 0 to 0, 0 to 5, 7 to 9, and 9 to the end. One that spans the warm-up's end is left
+// out whole.
+test kept_of_priority_9 {
+  1 => Tally { picked: 1, still_waiting: 1, over_limit: 1, total: 3, longest: 2 }
+  7 => Tally { picked: 1, still_waiting: 1, over_limit: 1, total: 3, longest: 2 }
+  8 => Tally { picked: 0, still_waiting: 1, over_limit: 0, total: 1, longest: 1 }
+  9 => Tally { picked: 0, still_waiting: 1, over_limit: 0, total: 1, longest: 1 }
+}
+
+// Each task's times over the limit and its longest wait, if it's listed.
+fn listed(limit: Ticks, warm_up: Ticks) -> List<(Size, Ticks)?> {
+  measured = measure(sample_run(), 3, limit, warm_up)
+  List.filled_by(3, task => {
+    measured.over_limit(task).map(tally => (tally.over_limit, tally.longest))
+  })
+}
+
+test "a task is listed with its kept waits, unless that would hide it" {
+  expect listed(1, 0) == [none, (2, 5), (1, 10)]
+  expect listed(1, 7) == [none, (1, 2), (1, 10)]
+  expect listed(1, 8) == [none, (2, 5), (1, 10)]
+  expect listed(2, 7) == [none, (1, 5), (1, 10)]
+  expect listed(5, 7) == [none, none, (1, 10)]
 }
