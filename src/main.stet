@@ -25,12 +25,13 @@ data Options {
   cores: CoreCount = 4,  // how many cores the machine has
   ticks: Span = 40,      // how long to run
   limit: Ticks = 10,     // list the tasks that wait for more ticks than this
+  warm_up: Ticks = 0,    // leave out of the statistics the waits that began before tick N
   random: Size?,         // add N random tasks, or without this or a TASK, 5 for each core
   seed: Int = 1,         // which random tasks to add
   in_turns: Bool,        // have the cores take turns instead of racing, so that the run repeats
   slice: Span?,          // interrupt a task that has run for N ticks since it was picked
   preempt: Bool,         // interrupt a running task when a more urgent one is waiting
-}
+} where warm_up < ticks, "--warm-up must be less than --ticks"
 
 Options is cli.Cli { tasks as "TASK" }
 
@@ -117,7 +118,7 @@ fn main() -> u8 {
     }
   }
 
-  text = report.render(run, simulated.tasks, options.limit, simulated.policy)
+  text = report.render(run, simulated.tasks, options.limit, simulated.policy, options.warm_up)
   io.with_stdout(add => add(text)) catch e {
     return io.report(1, "runqueue: the output is incomplete: {e}")
   }

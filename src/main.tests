@@ -490,6 +490,36 @@ test "a task never gives way to an equal" with scenarios {
   })
 }
 
+test "a warm-up doesn't hide a task that starves" with scenarios {
+  mode = each("", " --in-turns")
+  with_tool(() => {
+    expect run_command("--cores 1 --ticks 100 --warm-up 1 9:1:0 3:1:0{mode}").stdout.ends_with("""
+      Ticks waited at each priority:
+      priority  picks  still waiting  longest  mean
+             9     99              0        0   0.0
+
+      Tasks that waited longer than 10 ticks:
+      task  priority  times  longest  ever picked
+         1         3      1      100           no
+
+      """)
+  })
+}
+
+test "in turns, the tasks and the picks are the same for every warm-up" with scenarios {
+  options = each("", " --slice 2", " --preempt", " --slice 2 --preempt")
+  arguments = "--cores 3 --random 12 --ticks 12 --in-turns{options}"
+  with_tool(() => {
+    plain = run_command(arguments).stdout
+    expect run_command("{arguments} --warm-up 0").stdout == plain
+    (picks, _) = plain.cut_text("Ticks waited at each priority")
+    for warm_up in 1..12 {
+      (_, rest) = run_command("{arguments} --warm-up {warm_up}").stdout.cut_text("\n\n")
+      expect rest is some(report) and report.starts_with("{picks}Ticks waited at each priority")
+    }
+  })
+}
+
 test "a wait is reported only if it's over --limit, even one of 0" with scenarios {
   with_tool(() => {
     expect run_command("--cores 1 --ticks 2 --limit 0 9:1:5 3:1:5").stdout.ends_with(
@@ -556,6 +586,25 @@ test "a value out of range is refused by name" with scenarios {
   })
 }
 
+test "a warm-up that isn't a tick of the run is refused in one line" with scenarios {
+  arguments = each(
+    "--warm-up 40 5:1:0",
+    "--ticks 100 --warm-up -1 5:1:0",
+    "--warm-up 6 --ticks 5",
+    "--ticks 1 --warm-up 1 --in-turns",
+    "--warm-up 72057594037927937",
+    "--warm-up 99999999999999999999",
+    "--warm-up 1.5",
+    "--warm-up",
+  )
+
+  with_tool(() => {
+    result = run_command(arguments)
+    expect result.exit_code == 2 and result.stdout == ""
+    expect result.stderr.contains("--warm-up") and result.stderr.count("\n") == 1
+  })
+}
+
 test "a run that's too large is refused in one line, which gives the limit" with scenarios {
   // Damaging these numbers can give a run that's allowed, and too large to simulate quickly.
   run_as_written()
@@ -607,6 +656,10 @@ test "the help gives both ways to interrupt a task" with scenarios {
     help = run_command("--help").stdout
     expect help.contains("--slice N") and help.contains("--preempt")
   })
+}
+
+test "the help gives the warm-up" with scenarios {
+  with_tool(() => { expect run_command("--help").stdout.contains("--warm-up N") })
 }
 
 test "a reader that goes away ends the tool with 141" with scenarios {
