@@ -111,11 +111,12 @@ def expected_times(tasks, picks, stays, slept, ticks):
     return rows
 
 
-def expected_summaries(stays, ticks, limit):
+def expected_summaries(stays, ticks, limit, warm_up):
     by_priority, by_task = defaultdict(list), defaultdict(list)
     for stay in stays:
-        by_priority[stay.priority].append(stay)
         by_task[stay.task].append(stay)
+        if stay.posted >= warm_up:
+            by_priority[stay.priority].append(stay)
 
     priority_rows, late_rows = [], []
     for priority, group in sorted(by_priority.items(), reverse=True):
@@ -125,7 +126,10 @@ def expected_summaries(stays, ticks, limit):
         priority_rows.append([priority, picked, len(group) - picked, max(waits), mean])
 
     for task, group in sorted(by_task.items()):
-        late = [stay.left - stay.posted for stay in group if stay.left - stay.posted > limit]
+        # A warm-up never hides a task that waited too long.
+        over = [stay for stay in group if stay.left - stay.posted > limit]
+        kept = [stay for stay in over if stay.posted >= warm_up]
+        late = [stay.left - stay.posted for stay in kept or over]
         picked = "yes" if any(stay.left < ticks for stay in group) else "no"
         if late:
             late_rows.append([task, group[0].priority, len(late), max(late), picked])
@@ -133,12 +137,16 @@ def expected_summaries(stays, ticks, limit):
     return [[list(map(str, row)) for row in rows] for rows in (priority_rows, late_rows)]
 
 
-def check(cores, task_count, ticks, limit, in_turns=False, slice_=None, preempt=False):
+def check(cores, task_count, ticks, limit, in_turns=False, slice_=None, preempt=False, warm_up=0):
     options = ["--in-turns"] * in_turns + ["--preempt"] * preempt + ["--slice", slice_] * bool(slice_)
+    options += ["--warm-up", warm_up] * bool(warm_up)
     interrupts = preempt or bool(slice_)
     tables = read_tables(
         "--cores", cores, "--random", task_count, "--ticks", ticks, "--limit", limit, *options
     )
+    if warm_up:
+        assert tables.pop(0) == [], "the warm-up's line has no table"
+
     time_table = tables.pop() if interrupts else None
     task_table, *pick_tables, priority_table, late_table = tables
     assert (len(task_table), len(pick_tables)) == (task_count, cores)
@@ -151,7 +159,7 @@ def check(cores, task_count, ticks, limit, in_turns=False, slice_=None, preempt=
 
     stays, slept = follow_tasks(tasks, picks, ticks, slice_)
     check_order(stays, ticks, in_turns)
-    assert [priority_table, late_table] == expected_summaries(stays, ticks, limit)
+    assert [priority_table, late_table] == expected_summaries(stays, ticks, limit, warm_up)
     if preempt:
         assert any(pick.ended == "preempted" for pick in picks), "the workload preempts nothing"
         check_preemption(picks, stays, in_turns)
@@ -170,3 +178,7 @@ for in_turns in False, True:
     check(cores=4, task_count=24, ticks=10_000, limit=10, in_turns=in_turns, slice_=2)
     check(cores=4, task_count=24, ticks=10_000, limit=10, in_turns=in_turns, preempt=True)
     check(cores=256, task_count=2500, ticks=100, limit=5, in_turns=in_turns, slice_=3, preempt=True)
+    check(cores=4, task_count=24, ticks=10_000, limit=10, in_turns=in_turns, warm_up=5000)
+    check(
+        cores=8, task_count=60, ticks=1000, limit=5, in_turns=in_turns, slice_=2, preempt=True, warm_up=50
+    )

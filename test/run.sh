@@ -63,6 +63,11 @@ expect_exit 0 "$PROGRAM" --cores 250 --ticks 40000 --random 999999 --in-turns 0:
 grep -F '     0         0  ' out > end
 expect_text end '     0         0      1    40000           no'
 
+# The longest warm-up doesn't hide the task that starves there.
+expect_exit 0 "$PROGRAM" --cores 250 --ticks 40000 --warm-up 39999 --random 999999 --in-turns 0:1:0
+grep -F '     0         0  ' out > end
+expect_text end '     0         0      1    40000           no'
+
 # The most preemptions: on every core, in every other tick.
 expect_exit 0 "$PROGRAM" --cores 256 --ticks 39062 --in-turns --preempt \
   $(yes 9:1:1 | head -n 256) $(yes 1:99999:0 | head -n 256)
