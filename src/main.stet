@@ -77,6 +77,12 @@ fn Options.machine(self) -> Machine {
   }
 }
 
+// The cores know only their Machine, so a warm-up changes nothing in the run.
+pub proof fn machine_ignores_warm_up(options: Options) {
+  require is_within_limits(options.task_count(), options.cores, options.ticks)
+  claim identical(options.machine(), Options { ..options, warm_up: 0 }.machine())
+}
+
 // A number that's too large even for its option's type never gets as far as `machine`, and cli's
 // own message for it gives no limit.
 fn with_limit(take error: cli.Error) -> cli.Error {

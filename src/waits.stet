@@ -108,6 +108,15 @@ fn Waits.add(edit self, entry: Entry, until: Ticks, ending: Ending) {
 // The figures that the task is listed with, if it waited too long. They're those of its kept waits,
 // unless that would hide it: a task that starves has only the wait that began at tick 0.
 pub fn Waits.over_limit(self, task: Size) -> Tally? {
+  spec own = @stays.filter(stay => stay.entry.task == task)
+  spec kept = @stays.filter(stay => stay.entry.task == task and stay.entry.posted_at >= @warm_up)
+
+  // The warm-up has no say in who is listed.
+  claim (result is not none) == own.any(stay => stay.waited > @limit)
+  claim if result is some(tally) {
+    tally.sums_up(if kept.any(stay => stay.waited > @limit) { kept } else { own }, @limit)
+  }
+
   if @kept_by_task[task].over_limit > 0 { return @kept_by_task[task] }
   if @by_task[task].over_limit > 0 { @by_task[task] } else { none }
 }
