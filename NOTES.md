@@ -43,10 +43,8 @@
   the queue faulty.
 - A wait runs from the post to the pick. One that's unfinished when the run ends counts up to that
   end, in the mean, in the longest wait and against the limit.
-- `--warm-up N` leaves every wait that began before tick N out of the figures of each priority, and
-  out of the `times` and `longest` of a task that has a later wait over the limit. The rest of the
-  report covers the whole run, and begins by giving N if that's above 0.
-- N is 0 by default. One below 0, or not less than `--ticks`, is a bad command line.
+- The report begins with the `Warm-up:` line only if N is above 0. An N that's out of range is a bad
+  command line, and prints nothing but one line on standard error, which names `--warm-up`.
 - A wait of exactly the limit isn't over it.
 - A mean is rounded to the nearest tenth, and one that's halfway goes up.
 - Random tasks are numbered after the given ones. Each has a priority from 0 to 255, a run of 1 to 4

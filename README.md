@@ -113,6 +113,38 @@ can differ from turns in two ways:
 - A core may look just before another posts. The tick can then end with a task waiting that's more
   urgent than a running one, until the cores look again in the next tick.
 
+## Leaving out the opening rush
+
+Every task wakes at tick 0, and that rush skews the figures. In
+`--cores 1 --ticks 40 9:2:8 7:2:8 5:2:8 3:2:8`, priority 3 has a longest wait of 6 and a mean of 1.5,
+though it never waits again after its first pick. `--warm-up N` leaves out of the statistics every
+wait that began before tick N, whenever it ended:
+
+    $ out/runqueue --cores 1 --ticks 40 --warm-up 10 9:2:8 7:2:8 5:2:8 3:2:8
+    Warm-up: 10 ticks
+
+    Tasks:
+    ...
+    Ticks waited at each priority:
+    priority  picks  still waiting  longest  mean
+           9      3              0        0   0.0
+           7      3              0        0   0.0
+           5      3              0        0   0.0
+           3      3              0        0   0.0
+
+    Tasks that waited longer than 10 ticks: none
+
+N is 0 by default, and must be at least 0 and less than `--ticks`. It works racing or in turns, with
+any other options, and changes nothing in the run itself. A wait that began at tick N or later is
+kept, also one that follows an interruption. `picks` and `still waiting` count only those, and a
+priority with none has no row. The tasks, each core's picks, `ever picked` and "Where each task's
+time went" still cover the whole run.
+
+A warm-up never hides a task that waited longer than the limit, since one that starves has only the
+wait that began at tick 0. If any of a task's waits over the limit is kept, its `times` and `longest`
+count only the kept ones. If none is, they count those from the warm-up. So with `--limit 5`, the run
+above still lists task 3 for its first wait of 6.
+
 ## Size and speed
 
 A run may have at most 1000000 tasks, given and random together, and its cores times its ticks may
@@ -165,12 +197,17 @@ A whole run:
   interrupted and on whichever cores.
 - For racing cores, the other proofs stop at one core's tick and one call of the queue, and the whole
   run is only tested.
+- The options give the same cores, tasks, ticks and interruption rules for every warm-up. That the
+  printed picks are then the same is only tested.
 - For each priority and each task, the number of picks, the number still waiting, the times over the
   limit, the total wait and the longest are exactly those of the run's recorded picks and the tasks
-  left waiting. So a task is marked as having waited too long if it did, and only then, even if it
-  was never picked. Collecting those records from the cores and printing the figures are only
-  tested.
-- A mean is the true mean of those waits, to the nearest tenth.
+  left waiting, less the waits that began in the warm-up. Each wait counts whole or not at all. Each
+  task also has those figures for the whole run. Collecting the records from the cores and printing
+  the figures are only tested.
+- A task is marked as having waited too long if it did, and only then, whatever the warm-up and even
+  if it was never picked. It gets the figures of its kept waits if one of those was too long, and
+  otherwise those of the whole run.
+- A mean is the true mean of the waits that are kept, to the nearest tenth.
 
 ## What's only tested
 - A pick finds a priority and removes its first task as one step, and a busy core's look, pick and
