@@ -160,54 +160,60 @@ The queue is in src/bitmap.stet and src/run_queue.stet, its lock is in src/share
 core's tick is in src/core.stet.
 
 ## What's proved
-The queue:
+The proofs cover the queue, the cores and the adding up of waits. What joins those to the command
+line and to the report is only tested: that the run and its figures use the tasks and options that
+you typed, that all the picks and waiting tasks are collected at the end, and the printing.
+
+The queue, when one core has it to itself:
 - The two-level search finds the same priority as a scan of all 256 from the top.
 - A priority's bit is set exactly when its list isn't empty, and a group's summary bit is set
   exactly when one of its priorities' bits is.
 - A post adds a task to the back of its priority's list, and moves no other task.
 - A pick takes the oldest task of the most urgent priority, moves no other task, and finds none only
-  if the queue is empty. That's proved of a pick that has the queue to itself. That the lock keeps
-  racing cores out meanwhile is only tested.
-- A busy core's look gives up its task only for a strictly more urgent one, which it takes as a pick
-  would. Its own goes to the back of its list, and no other task moves. That too is proved with the
-  queue to itself.
+  if the queue is empty.
+- With `--preempt`, a busy core swaps its task only for a strictly more urgent one, which it takes as
+  a pick would. Its own goes to the back of its list, and no other task moves.
 - The list of tasks left waiting has every task in the queue, once, with the most urgent first and
   equal ones in the order of their posts.
+
+That the lock keeps racing cores out of the queue while one uses it is only tested.
 
 A core's tick, whatever the other cores do:
 - It loses no task and doubles none. The core gives up just the tasks that it posts, and gains just
   the one that it picks.
 - A task sleeps for just as long as it asks, and is then posted at its own priority, with its whole
-  RUN ahead. It yields just when the last of that is used. Only the two options interrupt it, and it
-  is then posted at the same priority, with exactly what it has left.
-- The core picks exactly when it's free. With `--preempt` a busy one looks once, and without it
-  never. It does either only after it has posted the tasks that woke on it. It runs and records the
-  task that it picked, with how long it ran and why it left.
+  RUN ahead. It yields just when the last of that is used. Only `--slice` and `--preempt` interrupt
+  it, and it is then posted at the same priority, with exactly what it has left.
+- A free core always tries to pick. In a race, a busy one looks once for a more urgent task with
+  `--preempt`, and never without it. Both first post the tasks that woke on them.
+- The core runs the task that it picked, and records how long it ran and why it left.
 
-A whole run:
-- It never starts with more tasks, or more cores times ticks, than the limits allow, and the check
-  of its size refuses nothing within them. Reading the numbers from the command line is only tested.
-- With `--in-turns`, each task is in exactly one place after every tick: running on one core, asleep
-  on one, or once in the queue.
-- With `--in-turns`, no task is picked in a tick while a more urgent one is left waiting at the end
-  of that tick, and no core ends a tick idle while a task is waiting.
-- With `--in-turns` and `--preempt`, no tick ends with a waiting task more urgent than a running one.
-- No task runs for more than a slice after one pick, racing or in turns.
-- With `--in-turns`, a task runs for exactly its RUN between waking and yielding, however often it's
-  interrupted and on whichever cores.
-- For racing cores, the other proofs stop at one core's tick and one call of the queue, and the whole
-  run is only tested.
-- The options give the same cores, tasks, ticks and interruption rules for every warm-up. That the
-  printed picks are then the same is only tested.
-- For each priority and each task, the number of picks, the number still waiting, the times over the
-  limit, the total wait and the longest are exactly those of the run's recorded picks and the tasks
-  left waiting, less the waits that began in the warm-up. Each wait counts whole or not at all. Each
-  task also has those figures for the whole run. Collecting the records from the cores and printing
-  the figures are only tested.
-- A task is marked as having waited too long if it did, and only then, whatever the warm-up and even
-  if it was never picked. It gets the figures of its kept waits if one of those was too long, and
-  otherwise those of the whole run.
-- A mean is the true mean of the waits that are kept, to the nearest tenth.
+A whole run, racing or in turns:
+- A run is refused as too large exactly when its tasks, or its cores times its ticks, are over the
+  limit.
+- No task runs for more than a slice after one pick.
+- A run is set up the same way whatever the warm-up. That the picks in turns then come out the same
+  is only tested.
+
+A whole run with `--in-turns`:
+- After every tick, each task is in exactly one place: running on one core, asleep on one, or once in
+  the queue.
+- No task is picked in a tick while a more urgent one is left waiting at the end of that tick, and no
+  core ends a tick idle while a task is waiting.
+- With `--preempt`, no tick ends with a waiting task more urgent than a running one.
+- A task runs for exactly its RUN between waking and yielding, however often it's interrupted and on
+  whichever cores.
+
+That a whole race loses no task, and runs each for exactly its RUN, is only tested.
+
+The figures, from the picks and the waiting tasks that were collected:
+- Each priority's `picks`, `still waiting` and `longest` are exactly those of its waits, leaving out
+  the ones that began in the warm-up. Its `mean` is their true mean, to the nearest tenth. A wait
+  counts whole or not at all.
+- A task is listed exactly when one of its waits was over the limit, even if that wait began in the
+  warm-up or the task was never picked. Its `times` and `longest` leave out the warm-up's waits,
+  unless those are its only ones over the limit.
+- A task's total `waited` is the sum of all its waits, including those of the warm-up.
 
 ## What's only tested
 - A pick finds a priority and removes its first task as one step, and a busy core's look, pick and
