@@ -34,3 +34,34 @@ Each of these is deliberate and in README.md or NOTES.md, but could mislead or h
 - A closed or full standard output, a reader that goes away, and too few open files.
 - Ten large runs, up to both limits. Apart from the race above, the slowest took 17 s, and the most
   memory was 4.7 GB, as README.md says.
+
+## 2027-01-07, of e83f07f
+No bug found. The code is the same as in the review above, so this one looked where that one didn't.
+
+### For the owner to decide
+The three points above still stand, and there's one more.
+
+4. **Under a cap on address space, a small race of many cores runs "out of memory".** `--cores 256`
+   uses 25 MiB, but exits 102 with no report under a `ulimit -v` of 2, 8, 16 or even 32 GiB. Under
+   2 GiB, 64 cores can race and 128 can't, while 256 work with `--in-turns`. NOTES.md gives that exit
+   code, but README.md warns only of `ulimit -n`, so a student on a capped course server wouldn't know
+   what to change.
+
+### What was tried
+- 3000 generated races on 2 to 5 real threads, with all the options, on one, two and four CPUs, in
+  both the debug and the release build. For each, a separate search found an order of the cores'
+  posts and picks that gives just the picks reported, so priority and FIFO order hold within a tick
+  too. Every figure matched a plain count. 2040 of the races differed from the run in turns.
+- Races of ten million core-ticks on 2, 4 and 5 cores, each stopped and resumed 20 times, and a
+  million tasks with `--slice` and `--preempt` on 1, 4 and 256 cores. None hung, each task's times
+  added up, and the most memory was 4.8 GB.
+- Eight races at once, and races beside busy loops. They slowed, but all ended within seconds.
+- SIGINT, SIGTERM and SIGHUP during a run, and the first two during a blocked write. Each ended the
+  program at once, and never with exit code 0.
+- A terminal, a slow non-blocking pipe and a pause in mid-write all got the whole report. A limit on
+  the file's size gave exit code 1. A small stack, and closed input and error streams, did no harm.
+- Random tasks: a million were spread evenly over the ranges in NOTES.md, 500 seeds gave 500
+  workloads, and other options didn't change them. Typing them back in gave the same report in turns.
+- About 65 more command lines, such as `--preempt=false`, `4e1`, `010:01:00`, `--`, extreme seeds and
+  line breaks in arguments, and 120000 tasks given by hand. None was misread.
+- Two million picks took under a second at priority 0 or 255, with one task or 100000.
