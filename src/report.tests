@@ -97,7 +97,7 @@ fn warm_ups(stays: [Stay]) -> List<Ticks> {
   ticks
 }
 
-test "a report lists just the tasks that waited too long" (
+test "a report lists just the tasks that waited too long, and says which waits it counted" (
   levels: [Level; 4],
   stays: List<Stay>,
   limit: Wait,
@@ -113,7 +113,12 @@ test "a report lists just the tasks that waited too long" (
       if late.is_empty() { continue }
       kept = late.filter(stay => stay.began() >= warm_up)
       shown = if kept.is_empty() { late } else { kept }
-      expected.push("{number} {task.priority} {shown.size} {longest(shown)} {ever_picked}")
+      var row = "{number} {task.priority} {shown.size} {longest(shown)} {ever_picked}"
+      if warm_up > 0 {
+        row.add(if shown.any(stay => stay.began() < warm_up) { " yes" } else { " no" })
+      }
+
+      expected.push(row)
     }
 
     expect rows_of(render(run, workload, limit, warm_up: warm_up), "Tasks that waited") == expected

@@ -131,8 +131,10 @@ def expected_summaries(stays, ticks, limit, warm_up):
         kept = [stay for stay in over if stay.posted >= warm_up]
         late = [stay.left - stay.posted for stay in kept or over]
         picked = "yes" if any(stay.left < ticks for stay in group) else "no"
+        from_warm_up = "yes" if all(stay.posted < warm_up for stay in over) else "no"
         if late:
-            late_rows.append([task, group[0].priority, len(late), max(late), picked])
+            row = [task, group[0].priority, len(late), max(late), picked]
+            late_rows.append(row + [from_warm_up] * bool(warm_up))
 
     return [[list(map(str, row)) for row in rows] for rows in (priority_rows, late_rows)]
 
