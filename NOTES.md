@@ -1,13 +1,7 @@
 # Notes
 
 ## Open questions
-- **Should `--warm-up` hide a task that waited too long?** Its ticket leaves every wait that began
-  before tick N out of the statistics, but doesn't name rule 6. A task that's never picked has just
-  one wait, from tick 0, so `--cores 1 --ticks 100 --warm-up 1 9:1:0 3:1:0` would say that no task
-  waited too long while task 1 starves. So rule 6 is kept: a task whose only waits over the limit
-  began in the warm-up is still listed, with the `times` and `longest` of those waits. The
-  alternative is to limit rule 6 to the waits that are kept. The opening rush would then put no task
-  on that list, but no task that was never picked would be on it either.
+None.
 
 ## Rules that must always hold
 1. A pick gives a task of the most urgent priority that has one waiting at that moment.
@@ -16,7 +10,8 @@
    exactly when one of its priorities' bits is.
 4. The search through the two levels finds the same priority as a scan of all 256 from the top.
 5. No task is lost, and none runs on two cores at once, however the cores' steps interleave.
-6. Every task that waited longer than the limit is reported, even if no core ever picked it.
+6. Every task that waited longer than the limit is reported, whatever the warm-up, and even if no
+   core ever picked it.
 7. In turns, no task is picked in a tick while a more urgent one is left waiting at the end of that
    tick.
 8. In turns, no core ends a tick idle while a task is waiting.
@@ -26,6 +21,8 @@
 11. In turns with `--preempt`, no tick ends with a waiting task more urgent than a running one.
 12. A warm-up changes nothing in the run itself: in turns, the picks are the same for every N.
 13. A wait counts whole or not at all. It's never cut short at the end of the warm-up.
+14. A row's `from warm-up` is `yes` exactly when its `times` and `longest` count waits that began in
+    the warm-up.
 
 ## Other rules
 - In each tick, a core lets its task yield if it's due, posts the tasks that wake on it, posts its

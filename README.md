@@ -142,8 +142,12 @@ time went" still cover the whole run.
 
 A warm-up never hides a task that waited longer than the limit, since one that starves has only the
 wait that began at tick 0. If any of a task's waits over the limit is kept, its `times` and `longest`
-count only the kept ones. If none is, they count those from the warm-up. So with `--limit 5`, the run
-above still lists task 3 for its first wait of 6.
+count only the kept ones. If none is, they count those from the warm-up. When N is above 0, a last
+column says which. So with `--limit 5`, the run above still lists task 3, for its first wait:
+
+    Tasks that waited longer than 5 ticks:
+    task  priority  times  longest  ever picked  from warm-up
+       3         3      1        6          yes           yes
 
 ## Size and speed
 

@@ -593,8 +593,8 @@ test "a task that was picked only in the warm-up still counts as ever picked" wi
          255      0              1       15  15.0
 
     Tasks that waited longer than 5 ticks:
-    task  priority  times  longest  ever picked
-       0       255      1       15          yes
+    task  priority  times  longest  ever picked  from warm-up
+       0       255      1       15          yes            no
 
     """
 
@@ -731,8 +731,8 @@ test "a warm-up doesn't hide a task that starves" with scenarios {
              9     99              0        0   0.0
 
       Tasks that waited longer than 10 ticks:
-      task  priority  times  longest  ever picked
-         1         3      1      100           no
+      task  priority  times  longest  ever picked  from warm-up
+         1         3      1      100           no           yes
 
       """)
   })

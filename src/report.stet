@@ -66,16 +66,20 @@ fn priority_section(measured: Waits) -> Text {
 }
 
 fn over_limit_section(measured: Waits, tasks: [Task]) -> Text {
+  var headings: List<Text> = ["task", "priority", "times", "longest", "ever picked"]
+  if measured.warm_up > 0 { headings.push("from warm-up") }
   var rows = List<List<Text>>()
   for task, whole_run in measured.by_task {
-    tally = measured.over_limit(task) else continue
-    ever_picked: Text = if whole_run.picked > 0 { "yes" } else { "no" }
-    rows.push(cells([task, tasks[task].priority, tally.over_limit, tally.longest]) + [ever_picked])
+    listing = measured.over_limit(task) else continue
+    var row = cells([task, tasks[task].priority, listing.tally.over_limit, listing.tally.longest])
+    row.push(yes_or_no(whole_run.picked > 0))
+    if measured.warm_up > 0 { row.push(yes_or_no(listing.is_from_warm_up)) }
+    rows.push(row)
   }
 
   section(
     "Tasks that waited longer than {measured.limit.with_noun("tick", "ticks")}",
-    ["task", "priority", "times", "longest", "ever picked"],
+    headings,
     rows,
   )
 }
@@ -103,6 +107,10 @@ fn time_section(run: Run, measured: Waits, tasks: [Task]) -> Text {
 }
 
 fn cells(numbers: [Int]) -> List<Text> { numbers.map(number => "{number}") }
+
+fn yes_or_no(is_so: Bool) -> Text {
+  if is_so { "yes" } else { "no" }
+}
 
 fn section(title: Str, take headings: List<Text>, take rows: List<List<Text>>) -> Text {
   if rows.is_empty() { return "{title}: none\n" }

@@ -73,7 +73,7 @@ pub type Waits {
   kept_by_task: List<Tally>,
   pub readonly by_task: List<Tally>,
   pub readonly limit: Ticks,
-  warm_up: Ticks,
+  pub readonly warm_up: Ticks,
   stays: ProofOnly<List<Stay>> = proof_only([]),
 }
   // The figures of each priority and each task are exactly those of its own stays. Each stay counts
@@ -105,20 +105,28 @@ fn Waits.add(edit self, entry: Entry, until: Ticks, ending: Ending) {
   @stays = proof_only(@stays + [Stay { entry, waited, ending }])
 }
 
+// What the list of long waits says of a task.
+pub data Listing { tally: Tally, is_from_warm_up: Bool }
+
 // The figures that the task is listed with, if it waited too long. They're those of its kept waits,
 // unless that would hide it: a task that starves has only the wait that began at tick 0.
-pub fn Waits.over_limit(self, task: Size) -> Tally? {
+pub fn Waits.over_limit(self, task: Size) -> Listing? {
   spec own = @stays.filter(stay => stay.entry.task == task)
   spec kept = @stays.filter(stay => stay.entry.task == task and stay.entry.posted_at >= @warm_up)
 
   // The warm-up has no say in who is listed.
   claim (result is not none) == own.any(stay => stay.waited > @limit)
-  claim if result is some(tally) {
-    tally.sums_up(if kept.any(stay => stay.waited > @limit) { kept } else { own }, @limit)
+  claim if result is some(listing) {
+    listing.tally.sums_up(if kept.any(stay => stay.waited > @limit) { kept } else { own }, @limit)
   }
 
-  if @kept_by_task[task].over_limit > 0 { return @kept_by_task[task] }
-  if @by_task[task].over_limit > 0 { @by_task[task] } else { none }
+  if @kept_by_task[task].over_limit > 0 {
+    Listing { tally: @kept_by_task[task], is_from_warm_up: false }
+  } else if @by_task[task].over_limit > 0 {
+    Listing { tally: @by_task[task], is_from_warm_up: true }
+  } else {
+    none
+  }
 }
 
 spec fn Waits.reports(self, entry: Entry, until: Int) -> Bool {

@@ -52,18 +52,20 @@ test kept_of_priority_9 {
   9 => Tally { picked: 0, still_waiting: 1, over_limit: 0, total: 1, longest: 1 }
 }
 
-// Each task's times over the limit and its longest wait, if it's listed.
-fn listed(limit: Ticks, warm_up: Ticks) -> List<(Size, Ticks)?> {
+// Each task's times over the limit, its longest wait and whether those are from the warm-up, if
+// it's listed.
+fn listed(limit: Ticks, warm_up: Ticks) -> List<(Size, Ticks, Bool)?> {
   measured = measure(sample_run(), 3, limit, warm_up)
   List.filled_by(3, task => {
-    measured.over_limit(task).map(tally => (tally.over_limit, tally.longest))
+    listing = try measured.over_limit(task)
+    (listing.tally.over_limit, listing.tally.longest, listing.is_from_warm_up)
   })
 }
 
 test "a task is listed with its kept waits, unless that would hide it" {
-  expect listed(1, 0) == [none, (2, 5), (1, 10)]
-  expect listed(1, 7) == [none, (1, 2), (1, 10)]
-  expect listed(1, 8) == [none, (2, 5), (1, 10)]
-  expect listed(2, 7) == [none, (1, 5), (1, 10)]
-  expect listed(5, 7) == [none, none, (1, 10)]
+  expect listed(1, 0) == [none, (2, 5, false), (1, 10, false)]
+  expect listed(1, 7) == [none, (1, 2, false), (1, 10, true)]
+  expect listed(1, 8) == [none, (2, 5, true), (1, 10, true)]
+  expect listed(2, 7) == [none, (1, 5, true), (1, 10, true)]
+  expect listed(5, 7) == [none, none, (1, 10, true)]
 }

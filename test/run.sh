@@ -66,7 +66,7 @@ expect_text end '     0         0      1    40000           no'
 # The longest warm-up doesn't hide the task that starves there.
 expect_exit 0 "$PROGRAM" --cores 250 --ticks 40000 --warm-up 39999 --random 999999 --in-turns 0:1:0
 grep -F '     0         0  ' out > end
-expect_text end '     0         0      1    40000           no'
+expect_text end '     0         0      1    40000           no           yes'
 
 # The most preemptions: on every core, in every other tick.
 expect_exit 0 "$PROGRAM" --cores 256 --ticks 39062 --in-turns --preempt \
