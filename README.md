@@ -217,6 +217,8 @@ The figures, from the picks and the waiting tasks that were collected:
 - A task is listed exactly when one of its waits was over the limit, even if that wait began in the
   warm-up or the task was never picked. Its `times` and `longest` leave out the warm-up's waits,
   unless those are its only ones over the limit.
+- A listed task is `from warm-up` exactly when all its waits over the limit began in the warm-up. Its
+  `times` and `longest` are then those of the warm-up's waits, and otherwise those of the later ones.
 - A task's total `waited` is the sum of all its waits, including those of the warm-up.
 
 ## What's only tested

@@ -56,6 +56,13 @@ spec fn Tally.sums_up(self, stays: [Stay], limit: Int) -> Bool {
     and (@longest == 0 or stays.any(stay => stay.waited == @longest))
 }
 
+// The `times` and `longest` of a row in the list of long waits are those of these stays.
+spec fn Tally.shows(self, stays: [Stay], limit: Int) -> Bool {
+  @over_limit == stays.count(stay => stay.waited > limit)
+    and stays.all(stay => stay.waited <= @longest)
+    and stays.any(stay => stay.waited == @longest)
+}
+
 fn Tally.add(edit self, waited: Ticks, ending: Ending, limit: Ticks) {
   match ending {
     :picked => @picked += 1
@@ -105,6 +112,15 @@ fn Waits.add(edit self, entry: Entry, until: Ticks, ending: Ending) {
   @stays = proof_only(@stays + [Stay { entry, waited, ending }])
 }
 
+// Each of a task's waits over the limit began either in the warm-up or after it.
+proof fn split_at_warm_up(stays: [Stay], task: Int, warm_up: Int, limit: Int) {
+  spec own = stays.filter(stay => stay.entry.task == task)
+  spec early = stays.filter(stay => stay.entry.task == task and stay.entry.posted_at < warm_up)
+  spec kept = stays.filter(stay => stay.entry.task == task and stay.entry.posted_at >= warm_up)
+  claim own.count(stay => stay.waited > limit)
+    == early.count(stay => stay.waited > limit) + kept.count(stay => stay.waited > limit)
+}
+
 // What the list of long waits says of a task.
 pub data Listing { tally: Tally, is_from_warm_up: Bool }
 
@@ -113,11 +129,25 @@ pub data Listing { tally: Tally, is_from_warm_up: Bool }
 pub fn Waits.over_limit(self, task: Size) -> Listing? {
   spec own = @stays.filter(stay => stay.entry.task == task)
   spec kept = @stays.filter(stay => stay.entry.task == task and stay.entry.posted_at >= @warm_up)
+  spec early = @stays.filter(stay => stay.entry.task == task and stay.entry.posted_at < @warm_up)
 
   // The warm-up has no say in who is listed.
   claim (result is not none) == own.any(stay => stay.waited > @limit)
   claim if result is some(listing) {
     listing.tally.sums_up(if kept.any(stay => stay.waited > @limit) { kept } else { own }, @limit)
+  }
+
+  // A task is marked just if all of its waits over the limit began in the warm-up.
+  claim if result is some(listing) {
+    listing.is_from_warm_up
+      == own.all(stay => stay.waited <= @limit or stay.entry.posted_at < @warm_up)
+  }
+
+  // The mark never misleads: the figures shown are those of the waits on the side that it names.
+  claim if result is some(listing) {
+    listing.tally.shows(if listing.is_from_warm_up { early } else { kept }, @limit)
+  } by {
+    split_at_warm_up(@stays, task, @warm_up, @limit)
   }
 
   if @kept_by_task[task].over_limit > 0 {
