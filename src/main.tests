@@ -1003,6 +1003,55 @@ test "a value out of range is refused by name" with scenarios {
   })
 }
 
+fn refusal_of_task(number: Size) -> CommandResult {
+  form = "PRIORITY:RUN:SLEEP, in whole numbers"
+  ranges = "a priority from 0 to 255, a run from 1 to 72057594037927936, and a sleep from 0 to 72057594037927936"
+  CommandResult {
+    exit_code: 2,
+    stderr: "runqueue: task {number} (counting from 0) must be {form}: {ranges} (see --help)\n",
+  }
+}
+
+test "the first bad task is refused by its number, with all three ranges" with scenarios {
+  (arguments, number) = each(
+    ("5:1:-1", 0),
+    ("5:72057594037927937:0", 0),
+    ("1:1:1 2:2:2 300:1:1 4:4:4", 2),
+    ("5:1:0 --cores 2 7:1:72057594037927937 1:1", 1),
+  )
+
+  with_tool(() => { expect run_command(arguments) == refusal_of_task(number) })
+}
+
+test "a task at the ends of its ranges is accepted" with scenarios {
+  stdout = """
+    Tasks:
+    task  priority                run              sleep
+       0       255  72057594037927936  72057594037927936
+       1         0                  1                  0
+
+    Picks of core 0:
+    tick  task  priority  waited
+       0     0       255       0
+
+    Ticks waited at each priority:
+    priority  picks  still waiting  longest  mean
+         255      1              0        0   0.0
+           0      0              1        3   3.0
+
+    Tasks that waited longer than 2 ticks:
+    task  priority  times  longest  ever picked
+       1         0      1        3           no
+
+    """
+
+  with_tool(() => {
+    expect run_command(
+      "--cores 1 --ticks 3 --limit 2 255:72057594037927936:72057594037927936 0:1:0"
+    ) == CommandResult { stdout }
+  })
+}
+
 test "a warm-up that isn't a tick of the run is refused in one line" with scenarios {
   arguments = each(
     "--warm-up 40 5:1:0",
