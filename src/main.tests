@@ -1,4 +1,5 @@
 // These tests run the real main on a simulated machine.
+import shlex
 import tasks
 import server/scenarios { CommandResult, run_command, start_command }
 
@@ -1021,6 +1022,64 @@ test "the first bad task is refused by its number, with all three ranges" with s
   )
 
   with_tool(() => { expect run_command(arguments) == refusal_of_task(number) })
+}
+
+// What may be typed for one part of a task, and which of the refusal's ranges it's in.
+table Part     | text: Str              | is_priority: Bool | is_run: Bool | is_sleep: Bool {
+  negative     | "-1"                   | false             | false        | false
+  zero         | "0"                    | true              | false        | true
+  one          | "1"                    | true              | true         | true
+  most_urgent  | "255"                  | true              | true         | true
+  too_urgent   | "256"                  | false             | true         | true
+  longest      | "72057594037927936"    | false             | true         | true
+  too_long     | "72057594037927937"    | false             | false        | false
+  over_64_bits | "99999999999999999999" | false             | false        | false
+  fraction     | "1.5"                  | false             | false        | false
+  missing      | ""                     | false             | false        | false
+  two_parts    | "1:1"                  | false             | false        | false
+  two_lines    | "1\n1"                 | false             | false        | false
+}
+
+// Options take one argument or two, and none of those is a task.
+type Argument = good_task | priority(Part) | run(Part) | sleep(Part) | flag | option | joined_option
+type Arguments = List<Argument> where it.size <= 8
+
+test "a command line is refused just if a task breaks a rule, and names the first" (
+  arguments: Arguments,
+) with scenarios {
+  var words: List<Text> = ["--in-turns"], is_good = List<Bool>()
+  for argument in arguments {
+    match argument {
+      :good_task => {
+        words.push("5:1:0")
+        is_good.push(true)
+      }
+      :priority(part) => {
+        words.push("{part.text}:1:0")
+        is_good.push(part.is_priority)
+      }
+      :run(part) => {
+        words.push("5:{part.text}:0")
+        is_good.push(part.is_run)
+      }
+      :sleep(part) => {
+        words.push("5:1:{part.text}")
+        is_good.push(part.is_sleep)
+      }
+      :flag => words.push("--preempt")
+      :option => words.append(["--seed", "-3"])
+      :joined_option => words.push("--ticks=2")
+    }
+  }
+
+  with_tool(() => {
+    result = run_command(shlex.join(words.map(word => word[..])))
+    if is_good.find(false) is some(number) {
+      expect result == refusal_of_task(number)
+    } else {
+      expect result.exit_code == 0 and result.stderr == ""
+    }
+  })
 }
 
 test "a task at the ends of its ranges is accepted" with scenarios {
