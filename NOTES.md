@@ -23,6 +23,7 @@ None.
 13. A wait counts whole or not at all. It's never cut short at the end of the warm-up.
 14. A row's `from warm-up` is `yes` exactly when its `times` and `longest` count waits that began in
     the warm-up.
+15. A task that's refused is named, and breaks a rule that the refusal gives.
 
 ## Other rules
 - In each tick, a core lets its task yield if it's due, posts the tasks that wake on it, posts its
@@ -42,6 +43,9 @@ None.
   end, in the mean, in the longest wait and against the limit.
 - The report begins with the `Warm-up:` line only if N is above 0. An N that's out of range is a bad
   command line, and prints nothing but one line on standard error, which names `--warm-up`.
+- A bad task prints nothing but one line on standard error. That names the first bad one, by the
+  number that the report would give it, and gives the form and all three ranges. An argument before
+  `--` that looks like an option, such as `-a:1:0`, is refused as an unknown option and not as a task.
 - A wait of exactly the limit isn't over it.
 - A mean is rounded to the nearest tenth, and one that's halfway goes up.
 - Random tasks are numbered after the given ones. Each has a priority from 0 to 255, a run of 1 to 4

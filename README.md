@@ -11,7 +11,10 @@ summary word and then in the word of one group of 16 priorities.
     out/runqueue --cores 8 --random 60 --ticks 1000 --limit 50
 
 Time is counted in ticks. A task is written `PRIORITY:RUN:SLEEP`: each time that it wakes, it runs
-for RUN ticks, yields, sleeps for SLEEP ticks, and is posted again. 255 is the most urgent priority.
+for RUN ticks, yields, sleeps for SLEEP ticks, and is posted again. The priority is from 0 to 255,
+and 255 is the most urgent. RUN is from 1 and SLEEP from 0, both up to 2^56. Tasks are numbered from
+0, in the report and when one is refused.
+
 Here two urgent tasks that never sleep starve a third:
 
     $ out/runqueue --cores 1 --ticks 8 --limit 5 200:3:0 200:3:0 5:1:0

@@ -83,10 +83,23 @@ pub proof fn machine_ignores_warm_up(options: Options) {
   claim identical(options.machine(), Options { ..options, warm_up: 0 }.machine())
 }
 
-// A number that's too large even for its option's type never gets as far as `machine`, and cli's
-// own message for it gives no limit.
-fn with_limit(take error: cli.Error) -> cli.Error {
+// The number of the task that cli refused. Its position counts options too, so this has cli count
+// the tasks in the arguments that end with it.
+fn bad_task_number(error: cli.Error) -> Size {
+  position = error.position else panic("a bad task is one of the arguments")
+  arguments = Env.args()
+  _ = cli.parse<Options>("runqueue", arguments[..=position].map(argument => argument[..])) catch e {
+    return e.operand_count - 1
+  }
+
+  panic("a bad task is refused whatever follows it")
+}
+
+// cli's own message doesn't say which task is bad. Nor does it give the limit for a number that's
+// too large even for its option's type, and so never gets as far as `machine`.
+fn reworded(take error: cli.Error) -> cli.Error {
   message: LogLine = match (error.reason, error.name.unquoted()) {
+    (:invalid, "TASK") => workload.refusal(bad_task_number(error))
     (:invalid, "--random") => "--random must be at least 0, and a run has at most {max_tasks} tasks"
     (:invalid, "--ticks") =>
       "--ticks must be at least 1, and cores times ticks at most {max_core_ticks}"
@@ -114,7 +127,7 @@ fn main() -> u8 {
     is_within_limits(started.tasks.size, started.core_count, started.ticks)
   }
 
-  options = cli.read<Options>("runqueue") catch e { return cli.report(with_limit(e)) }
+  options = cli.read<Options>("runqueue") catch e { return cli.report(reworded(e)) }
   simulated = options.machine() catch e { return cli.report(e) }
   run = if options.in_turns {
     simulated.run_in_turns()

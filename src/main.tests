@@ -1019,6 +1019,9 @@ test "the first bad task is refused by its number, with all three ranges" with s
     ("5:72057594037927937:0", 0),
     ("1:1:1 2:2:2 300:1:1 4:4:4", 2),
     ("5:1:0 --cores 2 7:1:72057594037927937 1:1", 1),
+    ("5:1:0 -- 5:1:0 --preempt", 2),
+    ("--warm-up 50 5:1:0 '' --ticks 60", 1),
+    ("--cores 0 --seed 1:1:1 5:1:0 5:0:0", 1),
   )
 
   with_tool(() => { expect run_command(arguments) == refusal_of_task(number) })

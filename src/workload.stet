@@ -11,8 +11,6 @@ pub Task is Shown {
 }
 
 pub Task is FromText {
-  misfit = "must be PRIORITY:RUN:SLEEP, with a priority from 0 to 255 and a run of at least 1"
-
   fn read(text: Str) -> Task? {
     [priority, run, sleep] = text.split(':').list() else return none
     Task {
@@ -21,6 +19,13 @@ pub Task is FromText {
       sleep: try Ticks.of(try sleep.to_int()),
     }
   }
+}
+
+// What to say of a task that `read` refused. It has to give every rule that `read` applies.
+pub fn refusal(number: Size) -> LogLine {
+  most = 1 << 56
+  ranges: LogLine = "a priority from 0 to 255, a run from 1 to {most}, and a sleep from 0 to {most}"
+  "task {number} (counting from 0) must be PRIORITY:RUN:SLEEP, in whole numbers: {ranges}"
 }
 
 // About five of these tasks keep one core busy.

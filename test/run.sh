@@ -83,5 +83,11 @@ fi
 expect_exit 2 "$PROGRAM" 256:1:0
 expect_text err 'PRIORITY:RUN:SLEEP'
 
+# The last of a long list is named, in one line, though it has a line break and isn't UTF-8.
+expect_exit 2 "$PROGRAM" $(yes 5:1:0 | head -n 10000) "$(printf '5:\377\n:0')"
+expect_text err 'task 10000 '
+test "$(wc -l < err)" -eq 1
+test ! -s out
+
 expect_exit 0 "$PROGRAM" --help
 expect_text out usage
