@@ -54,5 +54,5 @@ None.
 - A run that's too large prints nothing but one line on standard error, which says what was too
   large and gives the limit. If it's over both limits, the line names just one.
 - The exit code is 0 even if tasks waited too long, 1 if the report couldn't be written, 2 for a bad
-  command line, and 141 if the report's reader went away. It's 102 if the system refuses memory, a
-  thread or an open file.
+  command line, and 141 if the report's reader went away. It's 101 if `--help` couldn't be written,
+  and 102 if the system refuses memory, a thread or an open file.

@@ -59,6 +59,9 @@ it keeps that task, so one of 255 waits for the whole run. That's the race, and 
 queue, though the report shows both the post and the pick at tick 0. With `--in-turns`, both cores
 pick a task of 255.
 
+A race can also go the same way every time. On one computer, that run gave core 0 priority 1 in 200
+runs out of 200. So a result that repeats may still come from the race, and `--in-turns` will tell.
+
 ## Interrupting a task
 
 With `--cores 1 --ticks 100 255:1:4 1:50:0`, priority 255 waits 46 ticks behind priority 1. With
@@ -163,6 +166,11 @@ Racing is slow with many more cores than the computer has: on four CPUs, a tick 
 about 5 ms, a hundred times as long as in turns, so their longest run takes over three minutes. Each
 racing core also needs two open files, so `ulimit -n` has to allow for them.
 
+Racing cores also reserve much more address space than they use, so a cap on it can stop a small run
+as out of memory, with exit code 102. Under a `ulimit -v` of 32 GiB, 256 cores can't race, and under
+2 GiB, 64 can and 128 can't. Raise the cap, race fewer cores, or use `--in-turns`, with which 256
+work under 2 GiB.
+
 The queue is in src/bitmap.stet and src/run_queue.stet, its lock is in src/shared_queue.stet, and a
 core's tick is in src/core.stet.
 
@@ -235,7 +243,7 @@ The figures, from the picks and the waiting tasks that were collected:
   to 256 real threads.
 - The report, and that each task's times add up. Its three summaries are compared with a plain
   count, on generated runs and on real ones.
-- The command line, the exit codes and the random tasks.
+- The command line, including which task a refusal names, the exit codes and the random tasks.
 
 ## What's checked at run time
 When cores race, a task is never removed from an empty list. In any run, a task is never picked

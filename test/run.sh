@@ -78,6 +78,7 @@ expect_text end ' 511         1  19531   19531      0       0      19530'
 if [ -e /dev/full ]; then
   expect_exit 1 sh -c '"$PROGRAM" > /dev/full'
   expect_text err 'the output is incomplete'
+  expect_exit 101 sh -c '"$PROGRAM" --help > /dev/full'
 fi
 
 expect_exit 2 "$PROGRAM" 256:1:0
