@@ -85,21 +85,17 @@ pub proof fn machine_ignores_warm_up(options: Options) {
 
 // The number of the task that cli refused. Its position counts options too, so this has cli count
 // the tasks in the arguments that end with it.
-fn bad_task_number(error: cli.Error) -> Size {
+fn bad_task_number(error: cli.Error, arguments: [Str]) -> Size {
   position = error.position else panic("a bad task is one of the arguments")
-  arguments = Env.args()
-  _ = cli.parse<Options>("runqueue", arguments[..=position].map(argument => argument[..])) catch e {
-    return e.operand_count - 1
-  }
-
+  _ = cli.parse<Options>("runqueue", arguments[..=position]) catch e { return e.operand_count - 1 }
   panic("a bad task is refused whatever follows it")
 }
 
 // cli's own message doesn't say which task is bad. Nor does it give the limit for a number that's
 // too large even for its option's type, and so never gets as far as `machine`.
-fn reworded(take error: cli.Error) -> cli.Error {
+fn reworded(take error: cli.Error, arguments: [Str]) -> cli.Error {
   message: LogLine = match (error.reason, error.name.unquoted()) {
-    (:invalid, "TASK") => workload.refusal(bad_task_number(error))
+    (:invalid, "TASK") => workload.refusal(bad_task_number(error, arguments))
     (:invalid, "--random") => "--random must be at least 0, and a run has at most {max_tasks} tasks"
     (:invalid, "--ticks") =>
       "--ticks must be at least 1, and cores times ticks at most {max_core_ticks}"
@@ -110,7 +106,7 @@ fn reworded(take error: cli.Error) -> cli.Error {
 }
 
 spec fn was_asked_for(in_turns: Bool) -> Bool {
-  any cli.read<Options>(_, _, _, _, _) returned options { options.in_turns == in_turns }
+  any cli.parse<Options>(_, _) returned options { options.in_turns == in_turns }
 }
 
 fn main() -> u8 {
@@ -127,7 +123,12 @@ fn main() -> u8 {
     is_within_limits(started.tasks.size, started.core_count, started.ticks)
   }
 
-  options = cli.read<Options>("runqueue") catch e { return cli.report(reworded(e)) }
+  typed = Env.args()
+  arguments = typed.map(argument => argument[..])
+  options = cli.parse<Options>("runqueue", arguments) catch e {
+    return cli.report(reworded(e, arguments))
+  }
+
   simulated = options.machine() catch e { return cli.report(e) }
   run = if options.in_turns {
     simulated.run_in_turns()
