@@ -106,7 +106,10 @@ fn reworded(take error: cli.Error, arguments: [Str]) -> cli.Error {
 }
 
 spec fn was_asked_for(in_turns: Bool) -> Bool {
-  any cli.parse<Options>(_, _) returned options { options.in_turns == in_turns }
+  any cli.parse<Options>(_, arguments) returned options {
+    options.in_turns == in_turns
+      and any Env.args() returned typed { arguments == typed.map(argument => argument[..]) }
+  }
 }
 
 fn main() -> u8 {
