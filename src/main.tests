@@ -1,187 +1,37 @@
-// These tests run the real main on a simulated machine.
+// These tests run the real main on a simulated machine. Most are in end_to_end/, which has a file
+// for each subject, and uses the helpers here.
 import shlex
 import tasks
 import server/scenarios { CommandResult, run_command, start_command }
 
-fn with_tool(scene: fn()) { scenarios.run(main, autostart: false, scene) }
+pub fn with_tool(scene: fn()) { scenarios.run(main, autostart: false, scene) }
 
-const starvation_report = """
-  Tasks:
-  task  priority  run  sleep
-     0       200    3      0
-     1       200    3      0
-     2         5    1      0
+const saved_reports = embed "end_to_end/reports/"
 
-  Picks of core 0:
-  tick  task  priority  waited
-     0     0       200       0
-     3     1       200       3
-     6     0       200       3
-
-  Ticks waited at each priority:
-  priority  picks  still waiting  longest  mean
-       200      3              1        3   2.0
-         5      0              1        8   8.0
-
-  Tasks that waited longer than 5 ticks:
-  task  priority  times  longest  ever picked
-     2         5      1        8           no
-
-  """
-
-test "one core gives the same report on a thread and in turns" with scenarios {
-  mode = each("", " --in-turns")
-  with_tool(() => {
-    expect run_command("--cores 1 --ticks 8 --limit 5 200:3:0 200:3:0 5:1:0{mode}")
-      == CommandResult { stdout: starvation_report }
-  })
+// The whole report in end_to_end/reports/NAME.txt.
+pub fn saved(name: Str) -> Text {
+  (_, bytes) = saved_reports.first_where(file => file.0 == "{name}.txt") else panic("no {name}.txt")
+  bytes.utf8() else panic("{name}.txt isn't text")
 }
 
-test "in turns, no core picks before another has posted its more urgent tasks" with scenarios {
-  stdout = """
-    Tasks:
-    task  priority  run  sleep
-       0         1  100      0
-       1       255  100      0
-       2         1  100      0
-       3       255  100      0
-
-    Picks of core 0:
-    tick  task  priority  waited
-       0     1       255       0
-
-    Picks of core 1:
-    tick  task  priority  waited
-       0     3       255       0
-
-    Ticks waited at each priority:
-    priority  picks  still waiting  longest   mean
-         255      2              0        0    0.0
-           1      0              2      100  100.0
-
-    Tasks that waited longer than 10 ticks:
-    task  priority  times  longest  ever picked
-       0         1      1      100           no
-       2         1      1      100           no
-
-    """
-
+// What the command prints, when it succeeds and has no complaint. Only a run of one core repeats
+// without --in-turns, and it has to give the same report both ways.
+pub fn output_of(arguments: Str) -> Text {
+  mode = if arguments.contains("--in-turns") { "" } else { each("", "--in-turns ") }
+  var stdout = ""
   with_tool(() => {
-    expect run_command("--cores 2 --ticks 100 --in-turns 1:100:0 255:100:0 1:100:0 255:100:0")
-      == CommandResult { stdout }
+    result = run_command("{mode}{arguments}")
+    expect result.exit_code == 0 and result.stderr == ""
+    stdout = result.stdout
   })
+
+  stdout
 }
 
-test "in turns, a core doesn't idle while a task wakes on a later core" with scenarios {
-  stdout = """
-    Tasks:
-    task  priority  run  sleep
-       0         9    1      9
-       1         8    1      3
-       2         7    1      9
-       3         6    1      2
-
-    Picks of core 0:
-    tick  task  priority  waited
-       0     0         9       0
-       1     2         7       1
-       4     1         8       0
-
-    Picks of core 1:
-    tick  task  priority  waited
-       0     1         8       0
-       1     3         6       1
-       4     3         6       0
-
-    Ticks waited at each priority:
-    priority  picks  still waiting  longest  mean
-           9      1              0        0   0.0
-           8      2              0        0   0.0
-           7      1              0        1   1.0
-           6      2              0        1   0.5
-
-    Tasks that waited longer than 0 ticks:
-    task  priority  times  longest  ever picked
-       2         7      1        1          yes
-       3         6      1        1          yes
-
-    """
-
-  with_tool(() => {
-    expect run_command("--cores 2 --ticks 7 --limit 0 --in-turns 9:1:9 8:1:3 7:1:9 6:1:2")
-      == CommandResult { stdout }
-  })
-}
-
-test "in turns, equal tasks are posted from core 0 up, and picked in that order" with scenarios {
-  stdout = """
-    Tasks:
-    task  priority  run  sleep
-       0         7    2      0
-       1         7    2      0
-       2         7    2      0
-       3         7    2      0
-
-    Picks of core 0:
-    tick  task  priority  waited
-       0     0         7       0
-       2     1         7       2
-       4     0         7       2
-
-    Picks of core 1:
-    tick  task  priority  waited
-       0     2         7       0
-       2     3         7       2
-       4     2         7       2
-
-    Ticks waited at each priority:
-    priority  picks  still waiting  longest  mean
-           7      6              2        2   1.5
-
-    Tasks that waited longer than 2 ticks: none
-
-    """
-
-  with_tool(() => {
-    expect run_command("--cores 2 --ticks 6 --limit 2 --in-turns 7:2:0 7:2:0 7:2:0 7:2:0")
-      == CommandResult { stdout }
-  })
-}
-
-test "in turns, the free cores with the lowest numbers get the tasks" with scenarios {
-  stdout = """
-    Tasks:
-    task  priority  run  sleep
-       0        10    2      1
-       1        20    1      0
-
-    Picks of core 0:
-    tick  task  priority  waited
-       0     1        20       0
-       1     1        20       0
-       2     1        20       0
-       3     1        20       0
-       4     1        20       0
-
-    Picks of core 1:
-    tick  task  priority  waited
-       0     0        10       0
-       3     0        10       0
-
-    Picks of core 2: none
-
-    Ticks waited at each priority:
-    priority  picks  still waiting  longest  mean
-          20      5              0        0   0.0
-          10      2              0        0   0.0
-
-    Tasks that waited longer than 10 ticks: none
-
-    """
-
-  with_tool(() => {
-    expect run_command("--cores 3 --ticks 5 --in-turns 10:2:1 20:1:0") == CommandResult { stdout }
-  })
+// Expects the command to print just this report. `lines` are the ones that the test is about.
+pub fn expect_report(arguments: Str, report: Str, lines: Str) {
+  expect output_of(arguments) == report
+  expect report.contains(lines)
 }
 
 test "a preempted task goes on with what's left of its run" with scenarios {
