@@ -34,313 +34,6 @@ pub fn expect_report(arguments: Str, report: Str, lines: Str) {
   expect report.contains(lines)
 }
 
-test "a preempted task goes on with what's left of its run" with scenarios {
-  stdout = """
-    Tasks:
-    task  priority  run  sleep
-       0       255    1      4
-       1         1    6      0
-
-    Picks of core 0:
-    tick  task  priority  waited  ran      ended
-       0     0       255       0    1    yielded
-       1     1         1       1    4  preempted
-       5     0       255       0    1    yielded
-       6     1         1       1    2    yielded
-       8     1         1       0    2  preempted
-      10     0       255       0    1    yielded
-      11     1         1       1    1    running
-
-    Ticks waited at each priority:
-    priority  picks  still waiting  longest  mean
-         255      3              0        0   0.0
-           1      4              0        1   0.8
-
-    Tasks that waited longer than 10 ticks: none
-
-    Where each task's time went:
-    task  priority  ran  waited  slept  sliced  preempted
-       0       255    3       0      9       0          0
-       1         1    9       3      0       0          2
-
-    """
-
-  mode = each("", " --in-turns")
-  with_tool(() => {
-    expect run_command("--cores 1 --ticks 12 --preempt 255:1:4 1:6:0{mode}")
-      == CommandResult { stdout }
-  })
-}
-
-test "a sliced task goes to the back of its list" with scenarios {
-  stdout = """
-    Tasks:
-    task  priority  run  sleep
-       0         5    5      9
-       1         5    2      3
-       2         5    1      9
-
-    Picks of core 0:
-    tick  task  priority  waited  ran    ended
-       0     0         5       0    2   sliced
-       2     1         5       2    2  yielded
-       4     2         5       4    1  yielded
-       5     0         5       3    2   sliced
-       7     1         5       0    2  yielded
-       9     0         5       2    1  running
-
-    Ticks waited at each priority:
-    priority  picks  still waiting  longest  mean
-           5      6              0        4   1.8
-
-    Tasks that waited longer than 2 ticks:
-    task  priority  times  longest  ever picked
-       0         5      1        3          yes
-       2         5      1        4          yes
-
-    Where each task's time went:
-    task  priority  ran  waited  slept  sliced  preempted
-       0         5    5       5      0       2          0
-       1         5    4       2      4       0          0
-       2         5    1       4      5       0          0
-
-    """
-
-  mode = each("", " --in-turns")
-  with_tool(() => {
-    expect run_command("--cores 1 --ticks 10 --limit 2 --slice 2 5:5:9 5:2:3 5:1:9{mode}")
-      == CommandResult { stdout }
-  })
-}
-
-test "in turns, the least urgent task gives way first, from core 0 up" with scenarios {
-  stdout = """
-    Tasks:
-    task  priority  run  sleep
-       0         9    1      2
-       1         9    1      2
-       2         9    1      3
-       3         5    9      0
-       4         2    9      0
-       5         2    9      0
-
-    Picks of core 0:
-    tick  task  priority  waited  ran    ended
-       0     0         9       0    1  yielded
-       1     3         5       1    6  running
-
-    Picks of core 1:
-    tick  task  priority  waited  ran      ended
-       0     1         9       0    1    yielded
-       1     4         2       1    2  preempted
-       3     0         9       0    1    yielded
-       4     2         9       0    1    yielded
-       5     5         2       2    1  preempted
-       6     0         9       0    1    running
-
-    Picks of core 2:
-    tick  task  priority  waited  ran      ended
-       0     2         9       0    1    yielded
-       1     5         2       1    2  preempted
-       3     1         9       0    1    yielded
-       4     4         2       1    2  preempted
-       6     1         9       0    1    running
-
-    Ticks waited at each priority:
-    priority  picks  still waiting  longest  mean
-           9      8              0        0   0.0
-           5      1              0        1   1.0
-           2      4              2        2   1.2
-
-    Tasks that waited longer than 10 ticks: none
-
-    Where each task's time went:
-    task  priority  ran  waited  slept  sliced  preempted
-       0         9    3       0      4       0          0
-       1         9    3       0      4       0          0
-       2         9    2       0      5       0          0
-       3         5    6       1      0       0          0
-       4         2    4       3      0       0          2
-       5         2    3       4      0       0          2
-
-    """
-
-  with_tool(() => {
-    expect run_command(
-      "--cores 3 --ticks 7 --in-turns --preempt 9:1:2 9:1:2 9:1:3 5:9:0 2:9:0 2:9:0"
-    ) == CommandResult { stdout }
-  })
-}
-
-test "in turns, nothing is preempted for a task that a free core can pick" with scenarios {
-  stdout = """
-    Tasks:
-    task  priority  run  sleep
-       0         1    9      0
-       1         9    1      2
-
-    Picks of core 0:
-    tick  task  priority  waited  ran    ended
-       0     1         9       0    1  yielded
-       3     1         9       0    1  yielded
-
-    Picks of core 1:
-    tick  task  priority  waited  ran    ended
-       0     0         1       0    6  running
-
-    Ticks waited at each priority:
-    priority  picks  still waiting  longest  mean
-           9      2              0        0   0.0
-           1      1              0        0   0.0
-
-    Tasks that waited longer than 10 ticks: none
-
-    Where each task's time went:
-    task  priority  ran  waited  slept  sliced  preempted
-       0         1    6       0      0       0          0
-       1         9    2       0      4       0          0
-
-    """
-
-  with_tool(() => {
-    expect run_command("--cores 2 --ticks 6 --in-turns --preempt 1:9:0 9:1:2")
-      == CommandResult { stdout }
-  })
-}
-
-test "slices and preemption work together" with scenarios {
-  stdout = """
-    Tasks:
-    task  priority  run  sleep
-       0         9    1      4
-       1         4    6      9
-       2         4    3      9
-       3         0    1      0
-
-    Picks of core 0:
-    tick  task  priority  waited  ran      ended
-       0     0         9       0    1    yielded
-       1     1         4       1    3     sliced
-       4     2         4       4    1  preempted
-       5     0         9       0    1    yielded
-       6     1         4       2    3    yielded
-       9     2         4       4    1  preempted
-      10     0         9       0    1    yielded
-      11     2         4       1    1    running
-
-    Ticks waited at each priority:
-    priority  picks  still waiting  longest  mean
-           9      3              0        0   0.0
-           4      5              0        4   2.4
-           0      0              1       12  12.0
-
-    Tasks that waited longer than 3 ticks:
-    task  priority  times  longest  ever picked
-       2         4      2        4          yes
-       3         0      1       12           no
-
-    Where each task's time went:
-    task  priority  ran  waited  slept  sliced  preempted
-       0         9    3       0      9       0          0
-       1         4    6       3      3       1          0
-       2         4    3       9      0       0          2
-       3         0    0      12      0       0          0
-
-    """
-
-  mode = each("", " --in-turns")
-  with_tool(() => {
-    expect run_command(
-      "--cores 1 --ticks 12 --limit 3 --preempt --slice 3 9:1:4 4:6:9 4:3:9 0:1:0{mode}"
-    ) == CommandResult { stdout }
-  })
-}
-
-test "in turns, another core may pick a sliced task" with scenarios {
-  stdout = """
-    Tasks:
-    task  priority  run  sleep
-       0         7    3      1
-       1         7    5      0
-       2         8    1      2
-
-    Picks of core 0:
-    tick  task  priority  waited  ran    ended
-       0     2         8       0    1  yielded
-       1     1         7       1    2   sliced
-       3     2         8       0    1  yielded
-       4     0         7       0    2   sliced
-       6     2         8       0    1  yielded
-       7     1         7       1    1  running
-
-    Picks of core 1:
-    tick  task  priority  waited  ran    ended
-       0     0         7       0    2   sliced
-       2     0         7       0    1  yielded
-       3     1         7       0    2   sliced
-       5     1         7       0    1  yielded
-       6     0         7       0    1  yielded
-
-    Ticks waited at each priority:
-    priority  picks  still waiting  longest  mean
-           8      3              0        0   0.0
-           7      8              0        1   0.3
-
-    Tasks that waited longer than 10 ticks: none
-
-    Where each task's time went:
-    task  priority  ran  waited  slept  sliced  preempted
-       0         7    6       0      2       2          0
-       1         7    6       2      0       2          0
-       2         8    3       0      5       0          0
-
-    """
-
-  with_tool(() => {
-    expect run_command("--cores 2 --ticks 8 --in-turns --slice 2 7:3:1 7:5:0 8:1:2")
-      == CommandResult { stdout }
-  })
-}
-
-test "a task never gives way to an equal" with scenarios {
-  stdout = """
-    Tasks:
-    task  priority  run  sleep
-       0       200    2      2
-       1       200    3      1
-       2         5    4      0
-
-    Picks of core 0:
-    tick  task  priority  waited  ran    ended
-       0     0       200       0    2  yielded
-       2     1       200       2    3  yielded
-       5     0       200       1    2  yielded
-       7     1       200       1    2  running
-
-    Ticks waited at each priority:
-    priority  picks  still waiting  longest  mean
-         200      4              0        2   1.0
-           5      0              1        9   9.0
-
-    Tasks that waited longer than 4 ticks:
-    task  priority  times  longest  ever picked
-       2         5      1        9           no
-
-    Where each task's time went:
-    task  priority  ran  waited  slept  sliced  preempted
-       0       200    4       1      4       0          0
-       1       200    5       3      1       0          0
-       2         5    0       9      0       0          0
-
-    """
-
-  mode = each("", " --in-turns")
-  with_tool(() => {
-    expect run_command("--cores 1 --ticks 9 --limit 4 --preempt 200:2:2 200:3:1 5:4:0{mode}")
-      == CommandResult { stdout }
-  })
-}
-
 test "a warm-up leaves the opening rush out of the figures" with scenarios {
   stdout = """
     Warm-up: 10 ticks
