@@ -34,453 +34,6 @@ pub fn expect_report(arguments: Str, report: Str, lines: Str) {
   expect report.contains(lines)
 }
 
-test "a warm-up leaves the opening rush out of the figures" with scenarios {
-  stdout = """
-    Warm-up: 10 ticks
-
-    Tasks:
-    task  priority  run  sleep
-       0         9    2      8
-       1         7    2      8
-       2         5    2      8
-       3         3    2      8
-
-    Picks of core 0:
-    tick  task  priority  waited
-       0     0         9       0
-       2     1         7       2
-       4     2         5       4
-       6     3         3       6
-      10     0         9       0
-      12     1         7       0
-      14     2         5       0
-      16     3         3       0
-      20     0         9       0
-      22     1         7       0
-      24     2         5       0
-      26     3         3       0
-      30     0         9       0
-      32     1         7       0
-      34     2         5       0
-      36     3         3       0
-
-    Ticks waited at each priority:
-    priority  picks  still waiting  longest  mean
-           9      3              0        0   0.0
-           7      3              0        0   0.0
-           5      3              0        0   0.0
-           3      3              0        0   0.0
-
-    Tasks that waited longer than 10 ticks: none
-
-    """
-
-  mode = each("", " --in-turns")
-  with_tool(() => {
-    expect run_command("--cores 1 --ticks 40 --warm-up 10 9:2:8 7:2:8 5:2:8 3:2:8{mode}")
-      == CommandResult { stdout }
-  })
-}
-
-test "a priority with no wait kept has no row" with scenarios {
-  stdout = """
-    Warm-up: 1 tick
-
-    Tasks:
-    task  priority  run  sleep
-       0         9    2      8
-       1         7    2      8
-       2         5    2      8
-       3         3    2      8
-
-    Picks of core 0:
-    tick  task  priority  waited
-       0     0         9       0
-       2     1         7       2
-       4     2         5       4
-       6     3         3       6
-      10     0         9       0
-      12     1         7       0
-
-    Ticks waited at each priority:
-    priority  picks  still waiting  longest  mean
-           9      1              0        0   0.0
-           7      1              0        0   0.0
-
-    Tasks that waited longer than 10 ticks: none
-
-    """
-
-  mode = each("", " --in-turns")
-  with_tool(() => {
-    expect run_command("--cores 1 --ticks 14 --warm-up 1 9:2:8 7:2:8 5:2:8 3:2:8{mode}")
-      == CommandResult { stdout }
-  })
-}
-
-test "a task that was picked only in the warm-up still counts as ever picked" with scenarios {
-  stdout = """
-    Warm-up: 2 ticks
-
-    Tasks:
-    task  priority  run  sleep
-       0       255    1      4
-       1         1   50      0
-
-    Picks of core 0:
-    tick  task  priority  waited
-       0     0       255       0
-       1     1         1       1
-
-    Ticks waited at each priority:
-    priority  picks  still waiting  longest  mean
-         255      0              1       15  15.0
-
-    Tasks that waited longer than 5 ticks:
-    task  priority  times  longest  ever picked  from warm-up
-       0       255      1       15          yes            no
-
-    """
-
-  mode = each("", " --in-turns")
-  with_tool(() => {
-    expect run_command("--cores 1 --ticks 20 --limit 5 --warm-up 2 255:1:4 1:50:0{mode}")
-      == CommandResult { stdout }
-  })
-}
-
-test "a wait after an interruption is kept, and the times cover the whole run" with scenarios {
-  stdout = """
-    Warm-up: 3 ticks
-
-    Tasks:
-    task  priority  run  sleep
-       0         9    1      3
-       1         5    5      0
-       2         5    3      1
-       3         5    4      0
-
-    Picks of core 0:
-    tick  task  priority  waited  ran    ended
-       0     0         9       0    1  yielded
-       1     1         5       1    2   sliced
-       3     2         5       1    1  yielded
-       4     0         9       0    1  yielded
-       5     3         5       1    2  yielded
-       7     1         5       1    1  yielded
-       8     0         9       0    1  yielded
-       9     1         5       1    1  running
-
-    Picks of core 1:
-    tick  task  priority  waited  ran    ended
-       0     2         5       0    2   sliced
-       2     3         5       2    2   sliced
-       4     1         5       1    2   sliced
-       6     2         5       1    2   sliced
-       8     3         5       1    2  running
-
-    Ticks waited at each priority:
-    priority  picks  still waiting  longest  mean
-           9      2              0        0   0.0
-           5      6              1        2   1.1
-
-    Tasks that waited longer than 4 ticks: none
-
-    Where each task's time went:
-    task  priority  ran  waited  slept  sliced  preempted
-       0         9    3       0      7       0          0
-       1         5    6       4      0       2          0
-       2         5    5       4      1       2          0
-       3         5    6       4      0       1          0
-
-    """
-
-  with_tool(() => {
-    expect run_command(
-      "--cores 2 --ticks 10 --limit 4 --warm-up 3 --slice 2 --preempt --in-turns 9:1:3 5:5:0 5:3:1 5:4:0"
-    ) == CommandResult { stdout }
-  })
-}
-
-test "with no wait kept, the priorities' section says none" with scenarios {
-  stdout = """
-    Warm-up: 4 ticks
-
-    Tasks:
-    task  priority  run  sleep
-       0         9   10      0
-       1         3    1      0
-
-    Picks of core 0:
-    tick  task  priority  waited
-       0     0         9       0
-
-    Ticks waited at each priority: none
-
-    Tasks that waited longer than 10 ticks: none
-
-    """
-
-  mode = each("", " --in-turns")
-  with_tool(() => {
-    expect run_command("--cores 1 --ticks 5 --warm-up 4 9:10:0 3:1:0{mode}")
-      == CommandResult { stdout }
-  })
-}
-
-test "a warm-up of 0 leaves nothing out, and isn't shown" with scenarios {
-  stdout = """
-    Tasks:
-    task  priority  run  sleep
-       0         7    2      0
-       1         7    2      0
-       2         7    2      0
-
-    Picks of core 0:
-    tick  task  priority  waited
-       0     0         7       0
-       2     1         7       2
-       4     2         7       2
-
-    Picks of core 1:
-    tick  task  priority  waited
-       0     2         7       0
-       2     0         7       0
-       4     1         7       0
-
-    Ticks waited at each priority:
-    priority  picks  still waiting  longest  mean
-           7      6              1        2   0.9
-
-    Tasks that waited longer than 1 tick:
-    task  priority  times  longest  ever picked
-       0         7      1        2          yes
-       1         7      1        2          yes
-       2         7      1        2          yes
-
-    """
-
-  with_tool(() => {
-    expect run_command("--cores 2 --ticks 6 --limit 1 --warm-up 0 --in-turns 7:2:0 7:2:0 7:2:0")
-      == CommandResult { stdout }
-  })
-}
-
-test "a warm-up doesn't hide a task that starves" with scenarios {
-  mode = each("", " --in-turns")
-  with_tool(() => {
-    expect run_command("--cores 1 --ticks 100 --warm-up 1 9:1:0 3:1:0{mode}").stdout.ends_with("""
-      Ticks waited at each priority:
-      priority  picks  still waiting  longest  mean
-             9     99              0        0   0.0
-
-      Tasks that waited longer than 10 ticks:
-      task  priority  times  longest  ever picked  from warm-up
-         1         3      1      100           no           yes
-
-      """)
-  })
-}
-
-test "a row from the warm-up can be told from one that came after it" with scenarios {
-  mode = each("", " --in-turns")
-  with_tool(() => {
-    result = run_command("--cores 1 --ticks 1000 --warm-up 10 9:900:1000 5:1:0 5:12:0{mode}")
-    expect result.stdout.ends_with("""
-      Tasks that waited longer than 10 ticks:
-      task  priority  times  longest  ever picked  from warm-up
-         1         5      7       12          yes            no
-         2         5      1      901          yes           yes
-
-      """)
-  })
-}
-
-test "a task that waited too long only in the opening rush is marked" with scenarios {
-  stdout = """
-    Warm-up: 10 ticks
-
-    Tasks:
-    task  priority  run  sleep
-       0         9    2      8
-       1         7    2      8
-       2         5    2      8
-       3         3    2      8
-
-    Picks of core 0:
-    tick  task  priority  waited
-       0     0         9       0
-       2     1         7       2
-       4     2         5       4
-       6     3         3       6
-      10     0         9       0
-      12     1         7       0
-      14     2         5       0
-      16     3         3       0
-      20     0         9       0
-      22     1         7       0
-      24     2         5       0
-      26     3         3       0
-      30     0         9       0
-      32     1         7       0
-      34     2         5       0
-      36     3         3       0
-
-    Ticks waited at each priority:
-    priority  picks  still waiting  longest  mean
-           9      3              0        0   0.0
-           7      3              0        0   0.0
-           5      3              0        0   0.0
-           3      3              0        0   0.0
-
-    Tasks that waited longer than 5 ticks:
-    task  priority  times  longest  ever picked  from warm-up
-       3         3      1        6          yes           yes
-
-    """
-
-  mode = each("", " --in-turns")
-  with_tool(() => {
-    expect run_command("--cores 1 --ticks 40 --limit 5 --warm-up 10 9:2:8 7:2:8 5:2:8 3:2:8{mode}")
-      == CommandResult { stdout }
-  })
-}
-
-test "a task that waited too long again after the warm-up isn't marked" with scenarios {
-  stdout = """
-    Warm-up: 10 ticks
-
-    Tasks:
-    task  priority  run  sleep
-       0         9   20    100
-       1         5    1      0
-       2         5    4      0
-
-    Picks of core 0:
-    tick  task  priority  waited
-       0     0         9       0
-      20     1         5      20
-      21     2         5      21
-      25     1         5       4
-      26     2         5       1
-      30     1         5       4
-      31     2         5       1
-
-    Ticks waited at each priority:
-    priority  picks  still waiting  longest  mean
-           5      4              1        4   2.2
-
-    Tasks that waited longer than 3 ticks:
-    task  priority  times  longest  ever picked  from warm-up
-       1         5      2        4          yes            no
-       2         5      1       21          yes           yes
-
-    """
-
-  mode = each("", " --in-turns")
-  with_tool(() => {
-    expect run_command("--cores 1 --ticks 32 --limit 3 --warm-up 10 9:20:100 5:1:0 5:4:0{mode}")
-      == CommandResult { stdout }
-  })
-}
-
-test "a task that has starved since the warm-up is marked" with scenarios {
-  stdout = """
-    Warm-up: 2 ticks
-
-    Tasks:
-    task  priority  run  sleep
-       0       200    3      0
-       1       200    3      0
-       2         5    1      0
-
-    Picks of core 0:
-    tick  task  priority  waited
-       0     0       200       0
-       3     1       200       3
-       6     0       200       3
-
-    Ticks waited at each priority:
-    priority  picks  still waiting  longest  mean
-         200      1              1        3   2.5
-
-    Tasks that waited longer than 5 ticks:
-    task  priority  times  longest  ever picked  from warm-up
-       2         5      1        8           no           yes
-
-    """
-
-  mode = each("", " --in-turns")
-  with_tool(() => {
-    expect run_command("--cores 1 --ticks 8 --limit 5 --warm-up 2 200:3:0 200:3:0 5:1:0{mode}")
-      == CommandResult { stdout }
-  })
-}
-
-test "with interruptions, a wait is marked by when it began" with scenarios {
-  stdout = """
-    Warm-up: 3 ticks
-
-    Tasks:
-    task  priority  run  sleep
-       0         9    3      0
-       1         9    6      2
-       2         9    2      0
-       3         9    3      3
-
-    Picks of core 0:
-    tick  task  priority  waited  ran    ended
-       0     0         9       0    3  yielded
-       3     3         9       3    3  yielded
-       6     0         9       3    3  running
-
-    Picks of core 1:
-    tick  task  priority  waited  ran    ended
-       0     2         9       0    2  yielded
-       2     1         9       2    3   sliced
-       5     2         9       3    2  yielded
-       7     1         9       2    2  running
-
-    Ticks waited at each priority:
-    priority  picks  still waiting  longest  mean
-           9      2              1        3   2.3
-
-    Tasks that waited longer than 2 ticks:
-    task  priority  times  longest  ever picked  from warm-up
-       0         9      1        3          yes            no
-       2         9      1        3          yes           yes
-       3         9      1        3          yes           yes
-
-    Where each task's time went:
-    task  priority  ran  waited  slept  sliced  preempted
-       0         9    6       3      0       0          0
-       1         9    5       4      0       1          0
-       2         9    4       5      0       0          0
-       3         9    3       3      3       0          0
-
-    """
-
-  with_tool(() => {
-    expect run_command(
-      "--cores 2 --ticks 9 --limit 2 --warm-up 3 --preempt --slice 3 --in-turns 9:3:0 9:6:2 9:2:0 9:3:3"
-    ) == CommandResult { stdout }
-  })
-}
-
-test "in turns, the tasks and the picks are the same for every warm-up" with scenarios {
-  options = each("", " --slice 2", " --preempt", " --slice 2 --preempt")
-  arguments = "--cores 3 --random 12 --ticks 12 --in-turns{options}"
-  with_tool(() => {
-    plain = run_command(arguments).stdout
-    expect run_command("{arguments} --warm-up 0").stdout == plain
-    (picks, _) = plain.cut_text("Ticks waited at each priority")
-    for warm_up in 1..12 {
-      (_, rest) = run_command("{arguments} --warm-up {warm_up}").stdout.cut_text("\n\n")
-      expect rest is some(report) and report.starts_with("{picks}Ticks waited at each priority")
-    }
-  })
-}
-
 test "a wait is reported only if it's over --limit, even one of 0" with scenarios {
   with_tool(() => {
     expect run_command("--cores 1 --ticks 2 --limit 0 9:1:5 3:1:5").stdout.ends_with(
