@@ -1,6 +1,5 @@
 // These tests run the real main on a simulated machine. Most are in end_to_end/, which has a file
 // for each subject, and uses the helpers here.
-import shlex
 import tasks
 import server/scenarios { CommandResult, run_command, start_command }
 
@@ -79,187 +78,6 @@ test "a slice may be as short or as long as a run" {
   expect machine_for("--slice {slice}").policy == Policy { slice }
 }
 
-test "a value out of range is refused by name" with scenarios {
-  (arguments, name) = each(
-    ("--cores 0", "--cores"),
-    ("--cores 257", "--cores"),
-    ("--ticks 0", "--ticks must be at least 1"),
-    ("--ticks many", "--ticks has to be an integer"),
-    ("--limit -1", "--limit"),
-    ("--random -1", "--random"),
-    ("--slice 0 5:3:0", "--slice"),
-    ("--slice -1", "--slice"),
-    ("--slice 72057594037927937", "--slice"),
-    ("--slice long", "--slice"),
-    ("256:1:0", "PRIORITY:RUN:SLEEP"),
-  )
-
-  with_tool(() => {
-    result = run_command(arguments)
-    expect result.exit_code == 2 and result.stdout == "" and result.stderr.contains(name)
-  })
-}
-
-fn refusal_of_task(number: Size) -> CommandResult {
-  form = "PRIORITY:RUN:SLEEP, in whole numbers"
-  ranges = "a priority from 0 to 255, a run from 1 to 72057594037927936, and a sleep from 0 to 72057594037927936"
-  CommandResult {
-    exit_code: 2,
-    stderr: "runqueue: task {number} (counting from 0) must be {form}: {ranges} (see --help)\n",
-  }
-}
-
-test "the first bad task is refused by its number, with all three ranges" with scenarios {
-  (arguments, number) = each(
-    ("5:1:-1", 0),
-    ("5:72057594037927937:0", 0),
-    ("1:1:1 2:2:2 300:1:1 4:4:4", 2),
-    ("5:1:0 --cores 2 7:1:72057594037927937 1:1", 1),
-    ("5:1:0 -- 5:1:0 --preempt", 2),
-    ("--warm-up 50 5:1:0 '' --ticks 60", 1),
-    ("--cores 0 --seed 1:1:1 5:1:0 5:0:0", 1),
-  )
-
-  with_tool(() => { expect run_command(arguments) == refusal_of_task(number) })
-}
-
-// What may be typed for one part of a task, and which of the refusal's ranges it's in.
-table Part     | text: Str              | is_priority: Bool | is_run: Bool | is_sleep: Bool {
-  negative     | "-1"                   | false             | false        | false
-  zero         | "0"                    | true              | false        | true
-  one          | "1"                    | true              | true         | true
-  most_urgent  | "255"                  | true              | true         | true
-  too_urgent   | "256"                  | false             | true         | true
-  longest      | "72057594037927936"    | false             | true         | true
-  too_long     | "72057594037927937"    | false             | false        | false
-  over_64_bits | "99999999999999999999" | false             | false        | false
-  fraction     | "1.5"                  | false             | false        | false
-  missing      | ""                     | false             | false        | false
-  two_parts    | "1:1"                  | false             | false        | false
-  two_lines    | "1\n1"                 | false             | false        | false
-}
-
-// Options take one argument or two, and none of those is a task.
-type Argument = good_task | priority(Part) | run(Part) | sleep(Part) | flag | option | joined_option
-type Arguments = List<Argument> where it.size <= 8
-
-test "a command line is refused just if a task breaks a rule, and names the first" (
-  arguments: Arguments,
-) with scenarios {
-  var words: List<Text> = ["--in-turns"], is_good = List<Bool>()
-  for argument in arguments {
-    match argument {
-      :good_task => {
-        words.push("5:1:0")
-        is_good.push(true)
-      }
-      :priority(part) => {
-        words.push("{part.text}:1:0")
-        is_good.push(part.is_priority)
-      }
-      :run(part) => {
-        words.push("5:{part.text}:0")
-        is_good.push(part.is_run)
-      }
-      :sleep(part) => {
-        words.push("5:1:{part.text}")
-        is_good.push(part.is_sleep)
-      }
-      :flag => words.push("--preempt")
-      :option => words.append(["--seed", "-3"])
-      :joined_option => words.push("--ticks=2")
-    }
-  }
-
-  with_tool(() => {
-    result = run_command(shlex.join(words.map(word => word[..])))
-    if is_good.find(false) is some(number) {
-      expect result == refusal_of_task(number)
-    } else {
-      expect result.exit_code == 0 and result.stderr == ""
-    }
-  })
-}
-
-test "a task at the ends of its ranges is accepted" with scenarios {
-  stdout = """
-    Tasks:
-    task  priority                run              sleep
-       0       255  72057594037927936  72057594037927936
-       1         0                  1                  0
-
-    Picks of core 0:
-    tick  task  priority  waited
-       0     0       255       0
-
-    Ticks waited at each priority:
-    priority  picks  still waiting  longest  mean
-         255      1              0        0   0.0
-           0      0              1        3   3.0
-
-    Tasks that waited longer than 2 ticks:
-    task  priority  times  longest  ever picked
-       1         0      1        3           no
-
-    """
-
-  with_tool(() => {
-    expect run_command(
-      "--cores 1 --ticks 3 --limit 2 255:72057594037927936:72057594037927936 0:1:0"
-    ) == CommandResult { stdout }
-  })
-}
-
-test "a warm-up that isn't a tick of the run is refused in one line" with scenarios {
-  arguments = each(
-    "--warm-up 40 5:1:0",
-    "--ticks 100 --warm-up -1 5:1:0",
-    "--warm-up 6 --ticks 5",
-    "--ticks 1 --warm-up 1 --in-turns",
-    "--warm-up 72057594037927937",
-    "--warm-up 99999999999999999999",
-    "--warm-up 1.5",
-    "--warm-up",
-  )
-
-  with_tool(() => {
-    result = run_command(arguments)
-    expect result.exit_code == 2 and result.stdout == ""
-    expect result.stderr.contains("--warm-up") and result.stderr.count("\n") == 1
-  })
-}
-
-test "a run that's too large is refused in one line, which gives the limit" with scenarios {
-  // Damaging these numbers can give a run that's allowed, and too large to simulate quickly.
-  run_as_written()
-
-  too_many_tasks = "too many tasks: given and random may add up to at most 1000000"
-  too_many_ticks = "too many ticks: cores times ticks may be at most 10000000"
-  random_range = "--random must be at least 0, and a run has at most 1000000 tasks"
-  ticks_range = "--ticks must be at least 1, and cores times ticks at most 10000000"
-  (arguments, message) = each(
-    ("--random 1000001", too_many_tasks),
-    ("--random 1000000 5:1:0", too_many_tasks),
-    ("--random 10000000000", too_many_tasks),
-    ("--random 72057594037927936 5:1:0", too_many_tasks),
-    ("--random 72057594037927937", random_range),
-    ("--random 99999999999999999999", random_range),
-    ("--cores 1 --ticks 10000001", too_many_ticks),
-    ("--cores 3 --ticks 3333334", too_many_ticks),
-    ("--cores 4 --ticks 2500001 5:1:0", too_many_ticks),
-    ("--cores 256 --ticks 72057594037927936", too_many_ticks),
-    ("--ticks 72057594037927937", ticks_range),
-    ("--ticks=99999999999999999999", ticks_range),
-    ("--random 1000001 --ticks 10000001", too_many_tasks),
-  )
-
-  mode = each("", " --in-turns")
-  with_tool(() => {
-    expect run_command("{arguments}{mode}")
-      == CommandResult { exit_code: 2, stderr: "runqueue: {message} (see --help)\n" }
-  })
-}
-
 test "a run of exactly a limit is allowed" {
   expect tasks_for("--random 999999 5:1:0").size == 1_000_000
   for (cores, ticks) in [(1, 10_000_000), (3, 3_333_333), (4, 2_500_000), (256, 39_062)] {
@@ -267,23 +85,13 @@ test "a run of exactly a limit is allowed" {
   }
 }
 
-test "the help gives both limits" with scenarios {
-  with_tool(() => {
-    help = run_command("--help").stdout
-    expect help.contains("at most {max_tasks} tasks")
-    expect help.contains("cores times its ticks may be at most {max_core_ticks}.")
-  })
-}
+test "the help gives every option, and both limits" with scenarios {
+  help = output_of("--help")
+  expect help == saved("help")
 
-test "the help gives both ways to interrupt a task" with scenarios {
-  with_tool(() => {
-    help = run_command("--help").stdout
-    expect help.contains("--slice N") and help.contains("--preempt")
-  })
-}
-
-test "the help gives the warm-up" with scenarios {
-  with_tool(() => { expect run_command("--help").stdout.contains("--warm-up N") })
+  // The help is made from comments, which can't name the constants.
+  expect help.contains("at most {max_tasks} tasks")
+  expect help.contains("cores times its ticks may be at most {max_core_ticks}.")
 }
 
 test "a reader that goes away ends the tool with 141" with scenarios {
