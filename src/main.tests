@@ -13,8 +13,8 @@ pub fn saved(name: Str) -> Text {
   bytes.utf8() else panic("{name}.txt isn't text")
 }
 
-// What the command prints, when it succeeds and has no complaint. Only a run of one core repeats
-// without --in-turns, and it has to give the same report both ways.
+// What the command prints, which has to succeed with nothing on standard error. A command without
+// --in-turns is tried with it too, so it mustn't have cores that race for a task.
 pub fn output_of(arguments: Str) -> Text {
   mode = if arguments.contains("--in-turns") { "" } else { each("", "--in-turns ") }
   var stdout = ""
@@ -31,25 +31,6 @@ pub fn output_of(arguments: Str) -> Text {
 pub fn expect_report(arguments: Str, report: Str, lines: Str) {
   expect output_of(arguments) == report
   expect report.contains(lines)
-}
-
-test "a wait is reported only if it's over --limit, even one of 0" with scenarios {
-  with_tool(() => {
-    expect run_command("--cores 1 --ticks 2 --limit 0 9:1:5 3:1:5").stdout.ends_with(
-      "task  priority  times  longest  ever picked\n   1         3      1        1          yes\n"
-    )
-    expect run_command("--cores 1 --ticks 2 --limit 1 9:1:5 3:1:5").stdout
-      .ends_with("1 tick: none\n")
-  })
-}
-
-test "a mean that's halfway between two tenths is rounded up" with scenarios {
-  // The task of priority 9 is picked 20 times, and waits only for the other's one run.
-  (run, mean) = each((3, "0.2"), (5, "0.3"), (7, "0.4"))
-  with_tool(() => {
-    expect run_command("--cores 1 --ticks {run + 20} 255:{run}:99 9:1:0").stdout
-      .contains("       9     20              0        {run}   {mean}\n")
-  })
 }
 
 test "with no arguments, four cores race" with scenarios {

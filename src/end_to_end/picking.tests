@@ -11,6 +11,20 @@ test "one core gives the same report on a thread and in turns" with scenarios {
     """)
 }
 
+test "priorities at the edges of the bitmap's groups are picked in order" with scenarios {
+  tasks = "15:1:9 16:1:9 0:1:9 240:1:9 239:1:9 255:1:9 16:1:9"
+  expect_report("--cores 1 --ticks 8 --limit 4 {tasks}", saved("edges_of_groups"), """
+    tick  task  priority  waited
+       0     5       255       0
+       1     3       240       1
+       2     4       239       2
+       3     1        16       3
+       4     6        16       4
+       5     0        15       5
+       6     2         0       6
+    """)
+}
+
 test "in turns, no core picks before another has posted its more urgent tasks" with scenarios {
   // Both tasks of priority 255 wake on core 1.
   arguments = "--cores 2 --ticks 100 --in-turns 1:100:0 255:100:0 1:100:0 255:100:0"

@@ -67,6 +67,7 @@ test "a run that's too large is refused in one line, which gives the limit" with
     ("--cores 4 --ticks 2500001 5:1:0", too_many_ticks),
     ("--cores 256 --ticks 72057594037927936", too_many_ticks),
     ("--ticks 72057594037927937", ticks_range),
+    ("--ticks 99999999999999999999 5:1:0", ticks_range),
     ("--ticks=99999999999999999999", ticks_range),
     ("--random 1000001 --ticks 10000001", too_many_tasks),
   )
@@ -150,6 +151,10 @@ test "a command line is refused just if a task breaks a rule, and names the firs
   } else {
     _ = output_of(typed)  // This expects the run to succeed.
   }
+}
+
+test "a bad task that looks like an option is refused as one" with scenarios {
+  expect_refusal("5:1:0 -a:1:0", "unknown option -a")
 }
 
 test "a task at the ends of its ranges is accepted" with scenarios {
