@@ -8,12 +8,14 @@ pub data Policy { slice: Span? = none, preempt: Bool = false }
 
 pub fn Policy.may_interrupt(self) -> Bool { @slice is not none or @preempt }
 
-// Why a task left its core. It's `running` if it hasn't.
+// A task that's on a core, and was picked in the tick `at`.
+pub data Running { entry: Entry, at: Ticks } where entry.posted_at <= at
+
+// Why a pick ended. It's `running` if the task still held its core when the whole run did.
 pub type Ending = yielded | sliced | preempted | running
 
-// The task held the core for `ran` ticks, from the tick `at`.
-pub data Pick { entry: Entry, at: Ticks, ran: Ticks = 0, ended: Ending = :running }
-  where entry.posted_at <= at
+// The record of a pick that has ended. The task held the core for `ran` ticks, from the tick `at`.
+pub data Pick { entry: Entry, at: Ticks, ran: Ticks, ended: Ending } where entry.posted_at <= at
 
 pub fn Pick.waited(self) -> Ticks { @at - @entry.posted_at }
 
@@ -31,7 +33,7 @@ pub spec fn Pick.keeps_to(self, policy: Policy) -> Bool {
 }
 
 // What's left of the task's run, as it goes back to the queue if it's interrupted now.
-fn Pick.remainder(self, now: Ticks) -> Entry {
+fn Running.remainder(self, now: Ticks) -> Entry {
   Entry { ..@entry, posted_at: now, left: @entry.left - (now - @at) }
 }
 
@@ -40,9 +42,8 @@ data Timer { task: Size, due: Int }
 
 fn is_earlier(a: Timer, b: Timer) -> Bool { (a.due, a.task) < (b.due, b.task) }
 
-// A pick moves from `running` to `picks` when it ends, and only then is its `ran` filled in.
 pub type Core {
-  pub readonly running: Pick? = none,
+  pub readonly running: Running? = none,
   sleeping: Heap<Timer>,
   pub readonly picks: List<Pick> = [],
 }
@@ -51,7 +52,7 @@ pub type Core {
 
 // How many times the core has this task, running or asleep.
 pub spec fn Core.copies_of(self, task: Int) -> Int {
-  Int(@running is some(pick) and pick.entry.task == task)
+  Int(@running is some(current) and current.entry.task == task)
     + @sleeping.items().count(timer => timer.task == task)
 }
 
@@ -59,7 +60,7 @@ pub spec fn Core.copies_of(self, task: Int) -> Int {
 // and less what it had had of its run when it was picked, if it's running here.
 pub spec fn Core.balance_of(self, task: Int, run: Int) -> Int {
   @picks.sum(pick => pick.balance_of(task, run))
-    - if @running is some(pick) { pick.entry.progress_of(task, run) } else { 0 }
+    - if @running is some(current) { current.entry.progress_of(task, run) } else { 0 }
 }
 
 spec fn Pick.balance_of(self, task: Int, run: Int) -> Int {
@@ -78,20 +79,20 @@ pub spec fn Core.is_ready_for(self, policy: Policy, now: Int) -> Bool {
 }
 
 pub spec fn Core.has_not_picked(self, now: Int) -> Bool {
-  if @running is some(pick) { pick.at < now } else { true }
+  if @running is some(current) { current.at < now } else { true }
 }
 
 // The core has a task, and neither its run nor its slice is up.
 spec fn Core.is_busy(self, policy: Policy, now: Int) -> Bool {
-  @running is some(pick)
-    and now < pick.at + pick.entry.left
-    and if policy.slice is some(slice) { now < pick.at + slice } else { true }
+  @running is some(current)
+    and now < current.at + current.entry.left
+    and if policy.slice is some(slice) { now < current.at + slice } else { true }
 }
 
 spec fn Core.starts_sleep(self, timer: Timer, tasks: [Task], now: Int) -> Bool {
-  @running is some(pick)
-    and pick.at + pick.entry.left <= now
-    and timer.task == pick.entry.task
+  @running is some(current)
+    and current.at + current.entry.left <= now
+    and timer.task == current.entry.task
     and tasks.get(timer.task) is some(details)
     and timer.due == now + details.sleep
 }
@@ -121,53 +122,53 @@ pub spec fn Core.has_picked_only_if_free(self, earlier: Core, policy: Policy, no
   if earlier.is_busy(policy, now) {
     @running == earlier.running
       or (policy.preempt
-        and @running is some(pick)
-        and pick.at == now
+        and @running is some(current)
+        and current.at == now
         and @urgency() > earlier.urgency())
   } else {
-    @running is none or (@running is some(pick) and pick.at == now)
+    @running is none or (@running is some(current) and current.at == now)
   }
 }
 
 // The task that was running at `earlier` was preempted by a more urgent one, and no sleeper moved.
 pub spec fn Core.has_given_way(self, earlier: Core, now: Int) -> Bool {
-  earlier.running is some(pick)
-    and @has_stopped(pick, :preempted, earlier, now)
+  earlier.running is some(current)
+    and @has_stopped(current, :preempted, earlier, now)
     and @running is some(next)
     and next.at == now
-    and next.entry.priority > pick.entry.priority
+    and next.entry.priority > current.entry.priority
     and @sleeping.items() == earlier.sleeping.items()
 }
 
 spec fn Core.has_started(self, entry: Entry, now: Int) -> Bool {
-  @running is some(pick) and pick.entry == entry and pick.at == now
+  @running is some(current) and current.entry == entry and current.at == now
 }
 
 // If the task that was running at `earlier` has left the core, its pick is recorded, with how long
 // it ran and why it left. Nothing else is.
 pub spec fn Core.has_recorded(self, earlier: Core, policy: Policy, now: Int) -> Bool {
-  if earlier.running is some(pick) and not earlier.is_busy(policy, now) {
+  if earlier.running is some(current) and not earlier.is_busy(policy, now) {
     @has_stopped(
-      pick,
-      if now < pick.at + pick.entry.left { :sliced } else { :yielded },
+      current,
+      if now < current.at + current.entry.left { :sliced } else { :yielded },
       earlier,
       now,
     )
-  } else if earlier.running is some(pick) and @running != earlier.running {
-    policy.preempt and @has_stopped(pick, :preempted, earlier, now)
+  } else if earlier.running is some(current) and @running != earlier.running {
+    policy.preempt and @has_stopped(current, :preempted, earlier, now)
   } else {
     @picks == earlier.picks
   }
 }
 
-spec fn Core.has_stopped(self, pick: Pick, ended: Ending, earlier: Core, now: Int) -> Bool {
+spec fn Core.has_stopped(self, current: Running, ended: Ending, earlier: Core, now: Int) -> Bool {
   @picks.last() is some(record)
     and @picks == earlier.picks + [record]
-    and record.records(pick, ended, now)
+    and record.records(current, ended, now)
 }
 
-spec fn Pick.records(self, pick: Pick, ended: Ending, now: Int) -> Bool {
-  @entry == pick.entry and @at == pick.at and @ran == now - pick.at and @ended == ended
+spec fn Pick.records(self, current: Running, ended: Ending, now: Int) -> Bool {
+  @entry == current.entry and @at == current.at and @ran == now - current.at and @ended == ended
 }
 
 // The task is posted at its own priority with its whole run ahead, and its wait starts now.
@@ -181,10 +182,10 @@ spec fn is_newly_woken(entry: Entry, tasks: [Task], now: Int) -> Bool {
 // The entry is for the task that this core was running, with just the part of its run that it
 // hasn't had. Its new wait starts now.
 spec fn Core.is_interrupted(self, entry: Entry, now: Int) -> Bool {
-  @running is some(pick)
-    and entry.task == pick.entry.task
-    and entry.priority == pick.entry.priority
-    and entry.left + (now - pick.at) == pick.entry.left
+  @running is some(current)
+    and entry.task == current.entry.task
+    and entry.priority == current.entry.priority
+    and entry.left + (now - current.at) == current.entry.left
     and entry.posted_at == now
 }
 
@@ -303,25 +304,27 @@ pub fn Core.pick_if_free(edit self, now: Ticks) {
     }
   }
 
-  if @running is none and shared_queue.pick() is some(entry) { @running = Pick { entry, at: now } }
+  if @running is none and shared_queue.pick() is some(entry) {
+    @running = Running { entry, at: now }
+  }
 }
 
 // The third part of a step. Returns whether the running task gave way to a more urgent one.
 pub fn Core.give_way(edit self, now: Ticks) -> Bool {
-  pick = @running else return false
-  entry = shared_queue.exchange(pick.remainder(now)) else return false
-  @stop(pick, :preempted, now)
-  @running = Pick { entry, at: now }
+  current = @running else return false
+  entry = shared_queue.exchange(current.remainder(now)) else return false
+  @stop(current, :preempted, now)
+  @running = Running { entry, at: now }
   true
 }
 
 // All of the core's picks, in a run that lasted for this many ticks.
 pub fn Core.finish(take self, ticks: Ticks) -> List<Pick> {
   // No pick is left out, not even the one that's still running.
-  claim if old @running is some(pick) {
+  claim if old @running is some(current) {
     result.last() is some(record)
       and result == old @picks + [record]
-      and record.records(pick, :running, ticks)
+      and record.records(current, :running, ticks)
   } else {
     result == old @picks
   }
@@ -332,12 +335,12 @@ pub fn Core.finish(take self, ticks: Ticks) -> List<Pick> {
     }
   }
 
-  if @running is some(pick) { @stop(pick, :running, ticks) }
+  if @running is some(current) { @stop(current, :running, ticks) }
   @picks
 }
 
-fn Core.stop(edit self, pick: Pick, ended: Ending, now: Ticks) {
-  @picks.push(Pick { ..pick, ran: now - pick.at, ended })
+fn Core.stop(edit self, current: Running, ended: Ending, now: Ticks) {
+  @picks.push(Pick { entry: current.entry, at: current.at, ran: now - current.at, ended })
   @running = none
 }
 
@@ -346,17 +349,17 @@ fn Core.stop(edit self, pick: Pick, ended: Ending, now: Ticks) {
 inline fn Core.yield_if_due(edit self, tasks: [Task], now: Ticks) {
   claim every task: Size { @copies_of(task) == (old self).copies_of(task) }
 
-  if @running is some(pick) and now - pick.at >= pick.entry.left {
-    task = pick.entry.task
+  if @running is some(current) and now - current.at >= current.entry.left {
+    task = current.entry.task
     @sleeping.push(Timer { task, due: now + tasks[task].sleep }, is_earlier)
-    @stop(pick, :yielded, now)
+    @stop(current, :yielded, now)
   }
 }
 
 fn Core.end_slice_if_due(edit self, slice: Span, now: Ticks) {
-  if @running is some(pick) and now - pick.at >= slice {
-    Ready.post(pick.remainder(now))
-    @stop(pick, :sliced, now)
+  if @running is some(current) and now - current.at >= slice {
+    Ready.post(current.remainder(now))
+    @stop(current, :sliced, now)
   }
 }
 

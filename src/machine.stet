@@ -64,7 +64,7 @@ proof fn only_one_has(all: [Core], task: Int, owner: Int) {
 spec fn passed_none_over(one: Core, now: Int, queue: RunQueue) -> Bool {
   every priority: Priority {
     if not queue.lists[priority].is_empty() {
-      one.running is some(pick) and (pick.at < now or priority <= pick.entry.priority)
+      one.running is some(current) and (current.at < now or priority <= current.entry.priority)
     }
   }
 }
@@ -104,7 +104,7 @@ fn Turns.tick(edit self, tasks: [Task], policy: Policy, now: Ticks) {
   // With preemption, no tick ends with a waiting task more urgent than a running one.
   claim if policy.preempt {
     every one in @all {
-      if one.running is some(pick) { @ready.queue.has_none_above(pick.entry.priority) }
+      if one.running is some(current) { @ready.queue.has_none_above(current.entry.priority) }
     }
   }
 

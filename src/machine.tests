@@ -1,6 +1,6 @@
 import sim
 import ./core { Ending }
-import ./model { Level, PlainQueue }
+import ./model { Level, PlainQueue, stays_in }
 
 type Few = Int where 1 <= it <= 4
 type Nap = Int where 0 <= it <= 6
@@ -48,7 +48,9 @@ fn PlainMachine.stop(edit self, number: Int, ended: Ending) {
 }
 
 fn PlainMachine.pick(edit self, number: Int, now: Ticks) {
-  if @queue.pick() is some(entry) { @picks[number].push(Pick { entry, at: now }) }
+  if @queue.pick() is some(entry) {
+    @picks[number].push(Pick { entry, at: now, ran: 0, ended: :running })
+  }
 }
 
 fn PlainMachine.first_round(edit self, number: Int, now: Ticks) {
@@ -187,11 +189,11 @@ fn expect_no_task_lost_or_doubled(machine: Machine, run: Run) {
 // In turns, so was one that was posted in that tick. With preemption, no such task is more urgent
 // than a running one.
 fn expect_no_task_passed_over(machine: Machine, run: Run, in_turns: Bool) {
-  stays = run.picks.flatten() + run.waiting.map(entry => Pick { entry, at: run.ticks })
+  stays = stays_in(run)
   for now in 0..run.ticks {
     posted_by = if in_turns { now } else { now - 1 }
     passed_over = stays
-      .filter(stay => stay.entry.posted_at <= posted_by and now < stay.at)
+      .filter(stay => stay.entry.posted_at <= posted_by and now < stay.until)
       .map(stay => stay.entry)
     for picks in run.picks {
       running = picks.filter(pick => pick.at <= now < pick.at + pick.ran)

@@ -1,8 +1,11 @@
-// A slow and obvious run queue, written from the spec's words, for other tests to compare with.
+// What several modules' tests share.
 import ./bitmap { Priority }
-import ./run_queue { Entry }
+import ./core { Pick }
+import ./machine { Run }
+import ./run_queue { Entry, Ticks }
 
-// The waiting tasks, in the order in which they were posted.
+// A slow and obvious run queue, written from SPEC.md's words, to compare the real one with. It has
+// the waiting tasks in the order in which they were posted.
 pub data PlainQueue { entries: List<Entry> = [] }
 
 pub fn PlainQueue.post(edit self, entry: Entry) { @entries.push(entry) }
@@ -23,3 +26,14 @@ pub table Level | priority: Priority {
   next_group    | 16
   highest       | 255
 }
+
+// A task was in the queue from its entry's post until this tick.
+pub data QueuedStay { entry: Entry, until: Ticks }
+
+pub fn stays_in(run: Run) -> List<QueuedStay> {
+  run.picks.flatten().map(pick => QueuedStay { entry: pick.entry, until: pick.at })
+    + run.waiting.map(entry => QueuedStay { entry, until: run.ticks })
+}
+
+// A pick for a test that only looks at waits.
+pub fn picked_at(at: Ticks, entry: Entry) -> Pick { Pick { entry, at, ran: 1, ended: :yielded } }

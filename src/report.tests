@@ -1,5 +1,5 @@
 import ./machine { Machine }
-import ./model { Level }
+import ./model { Level, picked_at, stays_in }
 import ./run_queue { Entry }
 
 const tasks: List<Task> = [
@@ -14,7 +14,7 @@ fn posted(task: Size, posted_at: Ticks) -> Entry {
 
 fn sample_run() -> Run {
   Run {
-    picks: [[Pick { entry: posted(0, 0), at: 0 }, Pick { entry: posted(1, 0), at: 3 }], []],
+    picks: [[picked_at(0, posted(0, 0)), picked_at(3, posted(1, 0))], []],
     waiting: [posted(0, 3), posted(2, 0)],
     ticks: 4,
   }
@@ -71,7 +71,7 @@ fn run_of(stays: [Stay], workload: [Task]) -> Run {
     priority = workload[stay.task].priority
     entry = Entry { task: stay.task, priority, posted_at: stay.began(), left: 1 }
     if stay.is_picked {
-      run.picks[index % 2].push(Pick { entry, at: 1000 })
+      run.picks[index % 2].push(picked_at(1000, entry))
     } else {
       run.waiting.push(entry)
     }
@@ -188,13 +188,12 @@ test "a report says where each task's time went" (
   var expected = List<Text>()
   for number, task in workload {
     own = run.picks.flatten().filter(pick => pick.entry.task == number)
-    stays =
-      own + run.waiting.filter(entry => entry.task == number).map(entry => Pick { entry, at: 20 })
+    stays = stays_in(run).filter(stay => stay.entry.task == number)
     var ran = 0, waited = 0, slept = 0
     for now in 0..20 {
       if own.any(pick => pick.at <= now < pick.at + pick.ran) {
         ran += 1
-      } else if stays.any(stay => stay.entry.posted_at <= now < stay.at) {
+      } else if stays.any(stay => stay.entry.posted_at <= now < stay.until) {
         waited += 1
       } else {
         slept += 1

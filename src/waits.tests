@@ -1,4 +1,4 @@
-import ./core { Pick }
+import ./model { picked_at }
 
 // Tasks 0 and 1 have priority 9, and task 2 has priority 3.
 fn posted(task: Size, posted_at: Ticks) -> Entry {
@@ -7,10 +7,7 @@ fn posted(task: Size, posted_at: Ticks) -> Entry {
 
 fn sample_run() -> Run {
   Run {
-    picks: [
-      [Pick { entry: posted(0, 0), at: 0 }, Pick { entry: posted(1, 7), at: 9 }],
-      [Pick { entry: posted(1, 0), at: 5 }],
-    ],
+    picks: [[picked_at(0, posted(0, 0)), picked_at(9, posted(1, 7))], [picked_at(5, posted(1, 0))]],
     waiting: [posted(0, 9), posted(2, 0)],
     ticks: 10,
   }
