@@ -1,7 +1,8 @@
 // A set of priorities that finds its highest member in constant time.
 
-// 255 is the most urgent.
-pub type Priority = Int where 0 <= it < 256
+pub const max_priority = 255  // the most urgent
+
+pub type Priority = Int where 0 <= it <= max_priority
 
 // A bit's place in a word, counted from the lowest.
 type Bit = Int where 0 <= it < 16
