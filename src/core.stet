@@ -1,5 +1,4 @@
-// One simulated core, and what it does in each tick. The terms in its claims are in
-// core_terms.stet.
+// One simulated core, and what it does in each tick. core_terms.stet defines its claims' terms.
 part core_terms
 
 import ./bitmap { max_priority }
@@ -58,7 +57,7 @@ pub fn Core.step(edit self, tasks: [Task], policy: Policy, now: Ticks) {
   claim @has_kept_time(old self, tasks, policy, now)
 
   claim before Ready.post(entry) {
-    is_newly_woken(entry, tasks, now) or (old self).is_interrupted(entry, now)
+    is_newly_woken(entry, tasks, now) or is_newly_interrupted(entry, old @running, now)
   }
 
   // A core picks exactly when it's free, so it never idles without looking. A busy one looks once
@@ -72,7 +71,7 @@ pub fn Core.step(edit self, tasks: [Task], policy: Policy, now: Ticks) {
   // It doesn't pick while holding back a task that woke on it, which might be more urgent.
   claim before Ready.post(_) { shared_queue.pick never called }
   claim before Ready.post(entry) {
-    shared_queue.exchange never called or (old self).is_interrupted(entry, now)
+    shared_queue.exchange never called or is_newly_interrupted(entry, old @running, now)
   }
 
   // It runs and records the task that it picked, and no other.
@@ -86,7 +85,7 @@ pub fn Core.step(edit self, tasks: [Task], policy: Policy, now: Ticks) {
     }
   }
 
-  claim if succeeds { @has_recorded(old self, policy, now) }
+  claim if succeeds { @has_followed_policy(old self, policy, now) }
 
   @post_due_tasks(tasks, policy, now)
   if @running is none { @pick_if_free(now) } else if policy.preempt { _ = @give_way(now) }
@@ -97,10 +96,10 @@ pub fn Core.step(edit self, tasks: [Task], policy: Policy, now: Ticks) {
 pub fn Core.post_due_tasks(edit self, tasks: [Task], policy: Policy, now: Ticks) {
   claim @has_kept_time(old self, tasks, policy, now)
   claim @running == if (old self).is_busy(policy, now) { old @running } else { none }
-  claim @has_recorded(old self, policy, now)
+  claim @has_followed_policy(old self, policy, now)
   claim shared_queue.pick never called
   claim before Ready.post(entry) {
-    is_newly_woken(entry, tasks, now) or (old self).is_interrupted(entry, now)
+    is_newly_woken(entry, tasks, now) or is_newly_interrupted(entry, old @running, now)
   }
 
   @yield_if_due(tasks, now)
@@ -112,7 +111,7 @@ pub fn Core.post_due_tasks(edit self, tasks: [Task], policy: Policy, now: Ticks)
 pub fn Core.pick_if_free(edit self, now: Ticks) {
   claim Ready.post never called
   claim @picks == old @picks
-  claim @sleeping.items() == (old @sleeping).items()
+  claim @has_same_sleepers(old self)
   claim if succeeds { shared_queue.pick.calls.size == Int(old @running is none) }
   claim if succeeds {
     if last shared_queue.pick returned some(entry) {
@@ -186,8 +185,7 @@ fn Core.stop(edit self, current: Running, ended: Ending, now: Ticks) {
   @running = none
 }
 
-// More than any priority, so that an idle core is never the least urgent. It has no task to give
-// up.
+// An idle core has no task to give up, so it ranks above every priority.
 const idle_urgency = max_priority + 1
 
 pub fn Core.urgency(self) -> Int { @running?.entry.priority else idle_urgency }

@@ -77,51 +77,46 @@ pub spec fn Core.has_kept_time(
     }
 }
 
-// Since `earlier`, a free core has started one task or is idle. A busy one has kept its task,
-// unless it may be preempted and has started a more urgent one.
-pub spec fn Core.has_picked_only_if_free(self, earlier: Core, policy: Policy, now: Int) -> Bool {
-  if earlier.is_busy(policy, now) {
-    @running == earlier.running
-      or (policy.preempt
-        and @running is some(current)
-        and current.at == now
-        and @urgency() > earlier.urgency())
+// What has become of the core's task since `earlier`, and of its record of picks. A busy core keeps
+// its task unless that's preempted. Any other ends its pick, if it had one, and may begin another.
+pub spec fn Core.has_followed_policy(self, earlier: Core, policy: Policy, now: Int) -> Bool {
+  if not earlier.is_busy(policy, now) {
+    @has_ended_due_pick(earlier, now) and (@running is none or @has_just_picked(now))
+  } else if @running == earlier.running {
+    @picks == earlier.picks
   } else {
-    @running is none or (@running is some(current) and current.at == now)
+    policy.preempt and @has_given_way(earlier, now)
   }
 }
 
-// The task that was running at `earlier` was preempted by a more urgent one, and no sleeper moved.
+// The task that was running at `earlier` was preempted, and the core picked another.
 pub spec fn Core.has_given_way(self, earlier: Core, now: Int) -> Bool {
   earlier.running is some(current)
     and @has_stopped(current, :preempted, earlier, now)
-    and @running is some(next)
-    and next.at == now
-    and next.entry.priority > current.entry.priority
-    and @sleeping.items() == earlier.sleeping.items()
+    and @has_just_picked(now)
+}
+
+// The task that was running at `earlier`, if any, has yielded, or was sliced if it had some of its
+// run left.
+spec fn Core.has_ended_due_pick(self, earlier: Core, now: Int) -> Bool {
+  current = earlier.running else return @picks == earlier.picks
+  ended: Ending = if now < current.at + current.entry.left { :sliced } else { :yielded }
+  @has_stopped(current, ended, earlier, now)
+}
+
+spec fn Core.has_just_picked(self, now: Int) -> Bool {
+  @running is some(current) and current.at == now
 }
 
 spec fn Core.has_started(self, entry: Entry, now: Int) -> Bool {
   @running is some(current) and current.entry == entry and current.at == now
 }
 
-// If the task that was running at `earlier` has left the core, its pick is recorded, with how long
-// it ran and why it left. Nothing else is.
-pub spec fn Core.has_recorded(self, earlier: Core, policy: Policy, now: Int) -> Bool {
-  if earlier.running is some(current) and not earlier.is_busy(policy, now) {
-    @has_stopped(
-      current,
-      if now < current.at + current.entry.left { :sliced } else { :yielded },
-      earlier,
-      now,
-    )
-  } else if earlier.running is some(current) and @running != earlier.running {
-    policy.preempt and @has_stopped(current, :preempted, earlier, now)
-  } else {
-    @picks == earlier.picks
-  }
+pub spec fn Core.has_same_sleepers(self, earlier: Core) -> Bool {
+  @sleeping.items() == earlier.sleeping.items()
 }
 
+// This task's pick has been recorded since `earlier`, and no other has.
 spec fn Core.has_stopped(self, current: Running, ended: Ending, earlier: Core, now: Int) -> Bool {
   @picks.last() is some(record)
     and @picks == earlier.picks + [record]
@@ -140,10 +135,10 @@ spec fn is_newly_woken(entry: Entry, tasks: [Task], now: Int) -> Bool {
     and entry.posted_at == now
 }
 
-// The entry is for the task that this core was running, with just the part of its run that it
-// hasn't had. Its new wait starts now.
-spec fn Core.is_interrupted(self, entry: Entry, now: Int) -> Bool {
-  @running is some(current)
+// The entry is for the task that was running, with just the part of its run that it hasn't had. Its
+// new wait starts now.
+spec fn is_newly_interrupted(entry: Entry, running: Running?, now: Int) -> Bool {
+  running is some(current)
     and entry.task == current.entry.task
     and entry.priority == current.entry.priority
     and entry.left + (now - current.at) == current.entry.left

@@ -93,8 +93,12 @@ fn Turns.tick(edit self, tasks: [Task], policy: Policy, now: Ticks) {
   claim @all.size == (old @all).size
   claim every number, one in @all {
     one.has_kept_time((old @all)[number], tasks, policy, now)
-      and one.has_picked_only_if_free((old @all)[number], policy, now)
-      and one.has_recorded((old @all)[number], policy, now)
+      and one.has_followed_policy((old @all)[number], policy, now)
+  }
+
+  // A task is only preempted for a more urgent one.
+  claim every number, one in @all {
+    if one.has_given_way((old @all)[number], now) { one.urgency() > (old @all)[number].urgency() }
   }
 
   // No task is left waiting while a core is idle, or after a less urgent one was picked in this
@@ -177,7 +181,14 @@ fn preempt_least_urgent(edit all: List<Core>, edit ready: Unshared, now: Ticks) 
 
 // A task that was picked in this tick isn't preempted in it.
 spec fn gave_way_at_most_once(one: Core, earlier: Core, now: Int) -> Bool {
-  identical(one, earlier) or (earlier.has_not_picked(now) and one.has_given_way(earlier, now))
+  identical(one, earlier) or (earlier.has_not_picked(now) and traded_up(one, earlier, now))
+}
+
+// The core gave way to a more urgent task, and did nothing else.
+spec fn traded_up(one: Core, earlier: Core, now: Int) -> Bool {
+  one.has_given_way(earlier, now)
+    and one.urgency() > earlier.urgency()
+    and one.has_same_sleepers(earlier)
 }
 
 fn give_way_in_turn(edit one: Core, edit ready: Unshared, now: Ticks) -> Bool {
@@ -192,7 +203,7 @@ fn give_way_in_turn(edit one: Core, edit ready: Unshared, now: Ticks) -> Bool {
   }
 
   claim result == not (old ready).queue.has_none_above((old one).urgency())
-  claim if result { one.has_given_way(old one, now) } else { identical(one, old one) }
+  claim if result { traded_up(one, old one, now) } else { identical(one, old one) }
   claim ready.queue.has_none_above(one.urgency())
 
   // Only the list of the preempted task grows.
