@@ -1,6 +1,9 @@
+// These tests cover both ways to run a machine, since most rules hold for both.
 import sim
 import ./core { Ending }
 import ./model { Level, PlainQueue, stays_in }
+import ./race { run_in_parallel }
+import ./turns { run_in_turns }
 
 type Few = Int where 1 <= it <= 4
 type Nap = Int where 0 <= it <= 6
@@ -132,19 +135,19 @@ const policies: List<Policy> = [
 test "cores that take turns agree with a plain simulation" (core_count: Few, tasks: SmallTasks) {
   for policy in policies {
     machine = small_machine(core_count, tasks, 30, policy)
-    expect machine.run_in_turns() == plain_run(machine)
+    expect run_in_turns(machine) == plain_run(machine)
   }
 }
 
 test "equal tasks that never sleep share a core in rotation, and starve a less urgent one" {
-  run = small_machine(1, [(:lowest, 1, 0), (:highest, 2, 0), (:highest, 3, 0)], 10).run_in_turns()
+  run = run_in_turns(small_machine(1, [(:lowest, 1, 0), (:highest, 2, 0), (:highest, 3, 0)], 10))
   expect run.picks[0].map(pick => (pick.at, pick.entry.task, pick.waited()))
     == [(0, 1, 0), (2, 2, 2), (5, 1, 3), (7, 2, 2)]
   expect run.waiting.map(entry => (entry.task, entry.posted_at)) == [(1, 7), (0, 0)]
 }
 
 test "a more urgent task waits for the running one to yield" {
-  run = small_machine(1, [(:highest, 1, 1), (:lowest, 4, 6)], 6).run_in_turns()
+  run = run_in_turns(small_machine(1, [(:highest, 1, 1), (:lowest, 4, 6)], 6))
   expect run.picks[0].map(pick => (pick.at, pick.entry.task, pick.waited()))
     == [(0, 0, 0), (1, 1, 1), (5, 0, 3)]
 }
@@ -224,7 +227,7 @@ fn expect_preempted_only_for_more_urgent(run: Run) {
 test "cores in turns lose no task, and pass none over" (core_count: Few, tasks: SmallTasks) {
   for policy in policies {
     machine = small_machine(core_count, tasks, 30, policy)
-    run = machine.run_in_turns()
+    run = run_in_turns(machine)
     expect_no_task_lost_or_doubled(machine, run)
     expect_no_task_passed_over(machine, run, in_turns: true)
     expect_preempted_only_for_more_urgent(run)
@@ -232,7 +235,7 @@ test "cores in turns lose no task, and pass none over" (core_count: Few, tasks: 
 }
 
 fn check_parallel_run(machine: Machine) {
-  run = simulate(only: [], () => machine.run_in_parallel())
+  run = simulate(only: [], () => run_in_parallel(machine))
   expect_no_task_lost_or_doubled(machine, run)
   expect_no_task_passed_over(machine, run, in_turns: false)
   expect_preempted_only_for_more_urgent(run)
@@ -280,25 +283,25 @@ test "three racing cores preempt tasks and pass them around" {
 }
 
 test "a task that holds its core in the last tick is running, even if its run ends there" {
-  run = small_machine(1, [(:lowest, 3, 0)], 6).run_in_turns()
+  run = run_in_turns(small_machine(1, [(:lowest, 3, 0)], 6))
   expect run.picks[0].map(pick => (pick.at, pick.ran, pick.ended))
     == [(0, 3, :yielded), (3, 3, :running)]
 }
 
 test "a task is sliced even if nothing is waiting, but yields if its run ends with the slice" {
-  run = small_machine(1, [(:lowest, 4, 6)], 5, Policy { slice: 2 }).run_in_turns()
+  run = run_in_turns(small_machine(1, [(:lowest, 4, 6)], 5, Policy { slice: 2 }))
   expect run.picks[0].map(pick => (pick.at, pick.ran, pick.ended))
     == [(0, 2, :sliced), (2, 2, :yielded)]
 }
 
 test "a sliced task is posted after one that wakes on its core in that tick" {
   tasks: SmallTasks = [(:lowest, 1, 2), (:lowest, 4, 0)]
-  run = small_machine(1, tasks, 5, Policy { slice: 2 }).run_in_turns()
+  run = run_in_turns(small_machine(1, tasks, 5, Policy { slice: 2 }))
   expect run.picks[0].map(pick => (pick.at, pick.entry.task)) == [(0, 0), (1, 1), (3, 0), (4, 1)]
 }
 
 test "a task whose slice is up is sliced and not preempted, though a more urgent one wakes" {
   tasks: SmallTasks = [(:highest, 1, 2), (:lowest, 4, 0)]
-  run = small_machine(1, tasks, 4, Policy { slice: 2, preempt: true }).run_in_turns()
+  run = run_in_turns(small_machine(1, tasks, 4, Policy { slice: 2, preempt: true }))
   expect run.picks[0].map(pick => pick.ended) == [:yielded, :sliced, :running]
 }

@@ -6,9 +6,11 @@ import io
 import ./core { Policy }
 import ./lockstep
 import ./machine { CoreCount, Machine }
+import ./race { run_in_parallel }
 import ./report
 import ./run_queue { Span, Ticks }
 import ./shared_queue { Ready }
+import ./turns { run_in_turns }
 import ./workload { Task }
 
 // No task leaves the queue except by a pick, which a busy core makes by an exchange.
@@ -114,15 +116,15 @@ spec fn was_asked_for(in_turns: Bool) -> Bool {
 
 fn main() -> u8 {
   // The cores race unless --in-turns is given. A test can't tell, since a race may go in turns.
-  claim before Machine.run_in_turns(_) { was_asked_for(in_turns: true) }
-  claim before Machine.run_in_parallel(_) { was_asked_for(in_turns: false) }
+  claim before run_in_turns(_) { was_asked_for(in_turns: true) }
+  claim before run_in_parallel(_) { was_asked_for(in_turns: false) }
 
   // No run that's too large is started.
-  claim before Machine.run_in_turns(started) {
+  claim before run_in_turns(started) {
     is_within_limits(started.tasks.size, started.core_count, started.ticks)
   }
 
-  claim before Machine.run_in_parallel(started) {
+  claim before run_in_parallel(started) {
     is_within_limits(started.tasks.size, started.core_count, started.ticks)
   }
 
@@ -134,9 +136,9 @@ fn main() -> u8 {
 
   simulated = options.machine() catch e { return cli.report(e) }
   run = if options.in_turns {
-    simulated.run_in_turns()
+    run_in_turns(simulated)
   } else {
-    simulated.run_in_parallel() catch lockstep.Canceled(_) {
+    run_in_parallel(simulated) catch lockstep.Canceled(_) {
       return io.report(1, "runqueue: the run was canceled")
     }
   }

@@ -1,6 +1,7 @@
 import ./machine { Machine }
 import ./model { Level, picked_at, stays_in }
 import ./run_queue { Entry }
+import ./turns { run_in_turns }
 
 const tasks: List<Task> = [
   Task { priority: 200, run: 3, sleep: 0 },
@@ -184,7 +185,7 @@ test "a report says where each task's time went" (
   workload =
     shapes.map(((level, run, nap)) => Task { priority: level.priority, run, sleep: nap - 1 })
   policy = Policy { slice, preempt: preempt or slice is none }
-  run = Machine { core_count, tasks: workload, ticks: 20, policy }.run_in_turns()
+  run = run_in_turns(Machine { core_count, tasks: workload, ticks: 20, policy })
   var expected = List<Text>()
   for number, task in workload {
     own = run.picks.flatten().filter(pick => pick.entry.task == number)
