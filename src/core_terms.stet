@@ -20,17 +20,6 @@ pub spec fn Core.copies_of(self, task: Int) -> Int {
     + @sleeping.items().count(timer => timer.task == task)
 }
 
-// The ticks for which the task has run here, less a whole run for each time that it yielded here,
-// and less what it had had of its run when it was picked, if it's running here.
-pub spec fn Core.balance_of(self, task: Int, run: Int) -> Int {
-  @picks.sum(pick => pick.balance_of(task, run))
-    - if @running is some(current) { current.entry.progress_of(task, run) } else { 0 }
-}
-
-spec fn Pick.balance_of(self, task: Int, run: Int) -> Int {
-  if @entry.task != task { 0 } else if @ended == :yielded { @ran - run } else { @ran }
-}
-
 // The core is as its step in the tick before left it: it has yet to pick in this tick, and no task
 // of its own has overrun.
 pub spec fn Core.is_ready_for(self, policy: Policy, now: Int) -> Bool {

@@ -1,4 +1,5 @@
 // The tasks that are ready to run: a list for each priority, and a bitmap of the lists in use.
+import ./accounting { progress, queued_progress }
 import ./bitmap { Bitmap, Priority }
 
 // A moment or a length of simulated time.
@@ -10,11 +11,6 @@ pub type Span = Int where 1 <= it <= 1 << 56
 // A task in the queue. `task` is its place in the workload, and `left` is how much longer it has to
 // run before it yields.
 pub data Entry { task: Size, priority: Priority, posted_at: Ticks, left: Span }
-
-// If this entry is for the task, the part of its run that it has had already.
-pub spec fn Entry.progress_of(self, task: Int, run: Int) -> Int {
-  if @task == task { run - @left } else { 0 }
-}
 
 pub type RunQueue { pub readonly lists: List<Deque<Entry>>, pub readonly bitmap: Bitmap }
   where lists.size == 256
@@ -30,10 +26,6 @@ pub spec fn RunQueue.copies_of(self, task: Int) -> Int {
   @lists.sum(list => list.items().count(entry => entry.task == task))
 }
 
-pub spec fn RunQueue.progress_of(self, task: Int, run: Int) -> Int {
-  @lists.sum(list => list.items().sum(entry => entry.progress_of(task, run)))
-}
-
 // No waiting task is more urgent than this.
 pub spec fn RunQueue.has_none_above(self, urgency: Int) -> Bool {
   every priority: Priority { @lists[priority].is_empty() or priority <= urgency }
@@ -42,7 +34,7 @@ pub spec fn RunQueue.has_none_above(self, urgency: Int) -> Bool {
 pub fn RunQueue.new() -> RunQueue {
   claim every priority: Priority { result.lists[priority].is_empty() }
   claim every task: Size { result.copies_of(task) == 0 }
-  claim every task: Size, run: Span { result.progress_of(task, run) == 0 }
+  claim every task: Size, run: Span { queued_progress(result, task, run) == 0 }
 
   RunQueue { lists: List.filled(256, Deque<Entry>()), bitmap: Bitmap.new() }
 }
@@ -60,7 +52,8 @@ pub fn RunQueue.post(edit self, entry: Entry) {
   }
 
   claim every task: Size, run: Span {
-    @progress_of(task, run) == (old self).progress_of(task, run) + entry.progress_of(task, run)
+    queued_progress(self, task, run)
+      == queued_progress(old self, task, run) + progress(entry, task, run)
   }
 
   @lists[entry.priority].push_back(entry)
@@ -93,7 +86,8 @@ pub fn RunQueue.remove_first(edit self, priority: Priority) -> Entry {
   }
 
   claim every task: Size, run: Span {
-    @progress_of(task, run) == (old self).progress_of(task, run) - result.progress_of(task, run)
+    queued_progress(self, task, run)
+      == queued_progress(old self, task, run) - progress(result, task, run)
   }
 
   entry = @lists[priority].pop_front() else panic("the list was required to have a task")

@@ -1,4 +1,5 @@
 // Runs a machine on one thread, with its cores taking turns.
+import ./accounting { copies, loses_no_task, loses_no_tick, surplus }
 import ./bitmap { Priority }
 import ./core { Core, Pick, Policy }
 import ./machine { CoreCount, Machine, Run }
@@ -26,9 +27,7 @@ pub fn run_in_turns(machine: Machine) -> Run {
 // The cores and the queue of a run in turns, between two ticks.
 type Turns { all: List<Core>, ready: Unshared, task_count: Size }
   // Each task is in exactly one place: running on one core, asleep on one, or once in the queue.
-  claim every task: Size {
-    @all.sum(one => one.copies_of(task)) + @ready.queue.copies_of(task) == Int(task < @task_count)
-  }
+  claim every task: Size { copies(@all, @ready.queue, task) == Int(task < @task_count) }
 
 fn Turns.new(core_count: CoreCount, task_count: Size) -> Turns {
   claim result.task_count == task_count
@@ -58,12 +57,6 @@ spec fn passed_none_over(one: Core, now: Int, queue: RunQueue) -> Bool {
       one.running is some(current) and (current.at < now or priority <= current.entry.priority)
     }
   }
-}
-
-// How many more ticks the task has run for, on all the cores, than it should have: a whole run for
-// each time that it has yielded, and the part that's gone from its current one.
-spec fn surplus(all: [Core], queue: RunQueue, task: Int, run: Int) -> Int {
-  all.sum(one => one.balance_of(task, run)) - queue.progress_of(task, run)
 }
 
 // No interruption, and no move to another core, has added a tick to a task's run or taken one off.
@@ -103,21 +96,26 @@ fn Turns.tick(edit self, tasks: [Task], policy: Policy, now: Ticks) {
     }
   }
 
-  for edit one in @all { post_in_turn(edit one, edit @ready, tasks, policy, now) }
-  for edit one in @all { pick_in_turn(edit one, edit @ready, now) }
+  for edit one in @all {
+    invariant @has_exact_runs(tasks)
+
+    post_in_turn(edit one, edit @ready, tasks, policy, now)
+  }
+
+  for edit one in @all {
+    invariant @has_exact_runs(tasks)
+
+    pick_in_turn(edit one, edit @ready, now)
+  }
+
   if policy.preempt { preempt_least_urgent(edit @all, edit @ready, now) }
 }
 
 fn post_in_turn(edit one: Core, edit ready: Unshared, tasks: [Task], policy: Policy, now: Ticks) {
   proved require one.is_ready_for(policy, now)
-  claim every task: Size {
-    one.copies_of(task) + ready.queue.copies_of(task)
-      == (old one).copies_of(task) + (old ready).queue.copies_of(task)
-  }
-
+  claim loses_no_task([one], ready.queue, [old one], old ready.queue)
   claim every task, details in tasks {
-    one.balance_of(task, details.run) - ready.queue.progress_of(task, details.run)
-      == (old one).balance_of(task, details.run) - (old ready).queue.progress_of(task, details.run)
+    loses_no_tick([one], ready.queue, [old one], old ready.queue, task, details.run)
   }
 
   with Ready = edit ready { one.post_due_tasks(tasks, policy, now) }
@@ -125,14 +123,9 @@ fn post_in_turn(edit one: Core, edit ready: Unshared, tasks: [Task], policy: Pol
 
 fn pick_in_turn(edit one: Core, edit ready: Unshared, now: Ticks) {
   proved require one.has_not_picked(now)
-  claim every task: Size {
-    one.copies_of(task) + ready.queue.copies_of(task)
-      == (old one).copies_of(task) + (old ready).queue.copies_of(task)
-  }
-
+  claim loses_no_task([one], ready.queue, [old one], old ready.queue)
   claim every task: Size, run: Span {
-    one.balance_of(task, run) - ready.queue.progress_of(task, run)
-      == (old one).balance_of(task, run) - (old ready).queue.progress_of(task, run)
+    loses_no_tick([one], ready.queue, [old one], old ready.queue, task, run)
   }
 
   claim passed_none_over(one, now, ready.queue)
@@ -153,13 +146,9 @@ fn preempt_least_urgent(edit all: List<Core>, edit ready: Unshared, now: Ticks) 
   claim every one in all { ready.queue.has_none_above(one.urgency()) }
   claim all.size == (old all).size
   claim every number, one in all { gave_way_at_most_once(one, (old all)[number], now) }
-  claim every task: Size {
-    all.sum(one => one.copies_of(task)) + ready.queue.copies_of(task)
-      == (old all).sum(one => one.copies_of(task)) + (old ready).queue.copies_of(task)
-  }
-
+  claim loses_no_task(all, ready.queue, old all, old ready.queue)
   claim every task: Size, run: Span {
-    surplus(all, ready.queue, task, run) == surplus(old all, (old ready).queue, task, run)
+    loses_no_tick(all, ready.queue, old all, old ready.queue, task, run)
   }
 
   while all.find_min_by(one => one.urgency()) is some(number) {
@@ -183,14 +172,9 @@ spec fn traded_up(one: Core, earlier: Core, now: Int) -> Bool {
 }
 
 fn give_way_in_turn(edit one: Core, edit ready: Unshared, now: Ticks) -> Bool {
-  claim every task: Size {
-    one.copies_of(task) + ready.queue.copies_of(task)
-      == (old one).copies_of(task) + (old ready).queue.copies_of(task)
-  }
-
+  claim loses_no_task([one], ready.queue, [old one], old ready.queue)
   claim every task: Size, run: Span {
-    one.balance_of(task, run) - ready.queue.progress_of(task, run)
-      == (old one).balance_of(task, run) - (old ready).queue.progress_of(task, run)
+    loses_no_tick([one], ready.queue, [old one], old ready.queue, task, run)
   }
 
   claim result == not (old ready).queue.has_none_above((old one).urgency())
