@@ -7,13 +7,7 @@ import ./time_use
 import ./waits { Waits }
 import ./workload { Task }
 
-pub fn render(
-  run: Run,
-  tasks: [Task],
-  limit: Ticks,
-  policy: Policy = Policy {},
-  warm_up: Ticks = 0,
-) -> Text {
+pub fn render(run: Run, tasks: [Task], limit: Ticks, policy: Policy, warm_up: Ticks) -> Text {
   measured = waits.measure(run, tasks.size, limit, warm_up)
   var report = ""
   if warm_up > 0 {
@@ -70,8 +64,8 @@ fn over_limit_section(measured: Waits, tasks: [Task]) -> Text {
   if measured.warm_up > 0 { headings.push("from warm-up") }
   var rows = List<List<Text>>()
   for task, whole_run in measured.by_task {
-    listing = measured.over_limit(task) else continue
-    var row = cells([task, tasks[task].priority, listing.tally.over_limit, listing.tally.longest])
+    listing = measured.listing(task) else continue
+    var row = cells([task, tasks[task].priority, listing.times, listing.longest])
     row.push(yes_or_no(whole_run.picked > 0))
     if measured.warm_up > 0 { row.push(yes_or_no(listing.is_from_warm_up)) }
     rows.push(row)

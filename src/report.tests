@@ -22,7 +22,7 @@ fn sample_run() -> Run {
 }
 
 test "a report has the tasks, the picks, the waits and the tasks over the limit" {
-  expect render(sample_run(), tasks, 1) == """
+  expect render(sample_run(), tasks, 1, Policy {}, warm_up: 0) == """
     Tasks:
     task  priority  run  sleep
        0       200    3      0
@@ -50,12 +50,13 @@ test "a report has the tasks, the picks, the waits and the tasks over the limit"
 }
 
 test "a report says when no task waited too long" {
-  expect render(sample_run(), tasks, 4).ends_with("\nTasks that waited longer than 4 ticks: none\n")
+  expect render(sample_run(), tasks, 4, Policy {}, warm_up: 0)
+    .ends_with("\nTasks that waited longer than 4 ticks: none\n")
 }
 
 test "a report begins with its warm-up" {
   (warm_up, line) = each((1, "Warm-up: 1 tick"), (3, "Warm-up: 3 ticks"))
-  expect render(sample_run(), tasks, 1, warm_up: warm_up).starts_with("{line}\n\nTasks:\n")
+  expect render(sample_run(), tasks, 1, Policy {}, warm_up).starts_with("{line}\n\nTasks:\n")
 }
 
 type TaskNumber = Int where 0 <= it < 4
@@ -122,7 +123,8 @@ test "a report lists just the tasks that waited too long, and says which waits i
       expected.push(row)
     }
 
-    expect rows_of(render(run, workload, limit, warm_up: warm_up), "Tasks that waited") == expected
+    expect rows_of(render(run, workload, limit, Policy {}, warm_up), "Tasks that waited")
+      == expected
   }
 }
 
@@ -147,7 +149,7 @@ test "a report has the figures of each priority that was posted" (
       expected.push("{level.priority} {picks} {own.size - picks} {longest(own)} {mean(own)}")
     }
 
-    expect rows_of(render(run, workload, 0, warm_up: warm_up), "Ticks waited") == expected
+    expect rows_of(render(run, workload, 0, Policy {}, warm_up), "Ticks waited") == expected
   }
 }
 
@@ -160,7 +162,7 @@ test "a mean is right to the nearest tenth, whatever its fraction" {
         Stay { task: 2, waited: whole + Int(index < longer), is_picked: true }
       })
 
-      expect rows_of(render(run_of(stays, tasks), tasks, 0), "Ticks waited")
+      expect rows_of(render(run_of(stays, tasks), tasks, 0, Policy {}, warm_up: 0), "Ticks waited")
         == ["5 {count} 0 {longest(stays)} {mean(stays)}"]
     }
   }
@@ -168,7 +170,7 @@ test "a mean is right to the nearest tenth, whatever its fraction" {
 
 test "with either option and no tasks, the last section says none" {
   policy = each(Policy { slice: 1 }, Policy { preempt: true })
-  expect render(Run { picks: [[]], waiting: [], ticks: 4 }, [], 1, policy)
+  expect render(Run { picks: [[]], waiting: [], ticks: 4 }, [], 1, policy, warm_up: 0)
     .ends_with("1 tick: none\n\nWhere each task's time went: none\n")
 }
 

@@ -14,18 +14,18 @@ fn sample_run() -> Run {
 }
 
 test "a priority's waits add up across tasks and cores" {
-  tally = measure(sample_run(), 3, 1).kept_by_priority[9]
-  expect tally == Tally { picked: 3, still_waiting: 1, over_limit: 2, total: 8, longest: 5 }
+  tally = measure(sample_run(), 3, 1, warm_up: 0).kept_by_priority[9]
+  expect tally == Tally { picked: 3, still_waiting: 1, times_over_limit: 2, total: 8, longest: 5 }
   expect tally.mean() == 2.0
 }
 
 test "a task that was never picked has waited for the whole run" {
-  expect measure(sample_run(), 3, 9).by_task[2]
-    == Tally { still_waiting: 1, over_limit: 1, total: 10, longest: 10 }
+  expect measure(sample_run(), 3, 9, warm_up: 0).by_task[2]
+    == Tally { still_waiting: 1, times_over_limit: 1, total: 10, longest: 10 }
 }
 
 fn times_over(limit: Ticks) -> List<Size> {
-  measure(sample_run(), 3, limit).by_task.map(tally => tally.over_limit)
+  measure(sample_run(), 3, limit, warm_up: 0).by_task.map(tally => tally.times_over_limit)
 }
 
 // A wait of exactly the limit isn't over it.
@@ -43,10 +43,10 @@ fn kept_of_priority_9(warm_up: Ticks) -> Tally {
 // Its waits are 0 to 0, 0 to 5, 7 to 9, and 9 to the end. One that spans the warm-up's end is left
 // out whole.
 test kept_of_priority_9 {
-  1 => Tally { picked: 1, still_waiting: 1, over_limit: 1, total: 3, longest: 2 }
-  7 => Tally { picked: 1, still_waiting: 1, over_limit: 1, total: 3, longest: 2 }
-  8 => Tally { picked: 0, still_waiting: 1, over_limit: 0, total: 1, longest: 1 }
-  9 => Tally { picked: 0, still_waiting: 1, over_limit: 0, total: 1, longest: 1 }
+  1 => Tally { picked: 1, still_waiting: 1, times_over_limit: 1, total: 3, longest: 2 }
+  7 => Tally { picked: 1, still_waiting: 1, times_over_limit: 1, total: 3, longest: 2 }
+  8 => Tally { picked: 0, still_waiting: 1, times_over_limit: 0, total: 1, longest: 1 }
+  9 => Tally { picked: 0, still_waiting: 1, times_over_limit: 0, total: 1, longest: 1 }
 }
 
 // Each task's times over the limit, its longest wait and whether those are from the warm-up, if
@@ -54,8 +54,8 @@ test kept_of_priority_9 {
 fn listed(limit: Ticks, warm_up: Ticks) -> List<(Size, Ticks, Bool)?> {
   measured = measure(sample_run(), 3, limit, warm_up)
   List.filled_by(3, task => {
-    listing = try measured.over_limit(task)
-    (listing.tally.over_limit, listing.tally.longest, listing.is_from_warm_up)
+    listing = try measured.listing(task)
+    (listing.times, listing.longest, listing.is_from_warm_up)
   })
 }
 
