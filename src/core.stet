@@ -2,8 +2,9 @@
 part core_terms
 
 import ./bitmap { max_priority }
-import ./run_queue { Entry, Span, Ticks }
+import ./run_queue { Entry }
 import ./shared_queue { Ready }
+import ./ticks { Span, Ticks }
 import ./workload { Task }
 
 // What may interrupt a running task.

@@ -1,6 +1,6 @@
 // Keeps the cores' threads on the same tick.
 import tasks
-import ./run_queue { Ticks }
+import ./ticks { Ticks }
 
 const tick_ended = tasks.Notify.new()
 

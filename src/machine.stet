@@ -1,6 +1,7 @@
 // What a run is given, and what comes of it. turns.stet and race.stet are the two ways to run one.
 import ./core { Pick, Policy }
-import ./run_queue { Entry, Ticks }
+import ./run_queue { Entry }
+import ./ticks { Ticks }
 import ./workload { Task }
 
 // `cores.each` starts at most 256 threads.

@@ -8,8 +8,8 @@ import ./lockstep
 import ./machine { CoreCount, Machine }
 import ./race { run_in_parallel }
 import ./report
-import ./run_queue { Span, Ticks }
 import ./shared_queue { Ready }
+import ./ticks { Span, Ticks }
 import ./turns { run_in_turns }
 import ./workload { Task }
 

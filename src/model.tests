@@ -2,7 +2,8 @@
 import ./bitmap { Priority }
 import ./core { Pick }
 import ./machine { Run }
-import ./run_queue { Entry, Ticks }
+import ./run_queue { Entry }
+import ./ticks { Ticks }
 
 // A slow and obvious run queue, written from SPEC.md's words, to compare the real one with. It has
 // the waiting tasks in the order in which they were posted.

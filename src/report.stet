@@ -2,7 +2,7 @@
 import unicode
 import ./core { Pick, Policy }
 import ./machine { Run }
-import ./run_queue { Ticks }
+import ./ticks { Ticks }
 import ./time_use
 import ./waits { Waits }
 import ./workload { Task }

@@ -1,12 +1,7 @@
 // The tasks that are ready to run: a list for each priority, and a bitmap of the lists in use.
 import ./accounting { progress, queued_progress }
 import ./bitmap { Bitmap, Priority }
-
-// A moment or a length of simulated time.
-pub type Ticks = Size
-
-// A number of Ticks that is at least one.
-pub type Span = Int where 1 <= it <= 1 << 56
+import ./ticks { Span, Ticks }
 
 // A task in the queue. `task` is its place in the workload, and `left` is how much longer it has to
 // run before it yields.

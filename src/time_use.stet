@@ -1,7 +1,7 @@
 // Adds up how long each task ran and slept, and how often it was interrupted.
 import ./core { Pick }
 import ./machine { Run }
-import ./run_queue { Ticks }
+import ./ticks { Ticks }
 import ./workload { Task }
 
 pub data TimeUse { ran: Ticks = 0, slept: Ticks = 0, sliced: Size = 0, preempted: Size = 0 }

@@ -3,8 +3,9 @@ import ./accounting { copies, loses_no_task, loses_no_tick, surplus }
 import ./bitmap { Priority }
 import ./core { Core, Pick, Policy }
 import ./machine { CoreCount, Machine, Run }
-import ./run_queue { RunQueue, Span, Ticks }
+import ./run_queue { RunQueue }
 import ./shared_queue { Ready, Unshared }
+import ./ticks { Span, Ticks }
 import ./workload { Task }
 
 // In each tick the cores take turns to post, and then take turns to pick, each time from core 0 up.

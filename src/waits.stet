@@ -1,7 +1,8 @@
 // Adds up how long tasks waited in the queue.
 import ./core { Pick }
 import ./machine { Run }
-import ./run_queue { Entry, Ticks }
+import ./run_queue { Entry }
+import ./ticks { Ticks }
 
 // A sum of waits, which may be more than any number of Ticks.
 pub type Total = Int where it >= 0

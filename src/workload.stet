@@ -1,7 +1,7 @@
 // The tasks that a machine runs.
 import random
-import ./bitmap { Priority }
-import ./run_queue { Span, Ticks }
+import ./bitmap { Priority, max_priority }
+import ./ticks { Span, Ticks, max_ticks }
 
 // Each time that a task wakes, it runs for `run` ticks, yields, and sleeps for `sleep` ticks.
 pub data Task { priority: Priority, run: Span, sleep: Ticks }
@@ -23,8 +23,7 @@ pub Task is FromText {
 
 // What to say of a task that `read` refused. It has to give every rule that `read` applies.
 pub fn refusal(number: Size) -> LogLine {
-  most = 1 << 56
-  ranges: LogLine = "a priority from 0 to 255, a run from 1 to {most}, and a sleep from 0 to {most}"
+  ranges: LogLine = "a priority from 0 to {max_priority}, a run from 1 to {max_ticks}, and a sleep from 0 to {max_ticks}"
   "task {number} (counting from 0) must be PRIORITY:RUN:SLEEP, in whole numbers: {ranges}"
 }
 
