@@ -1,7 +1,7 @@
 // The tasks that a machine runs.
 import random
-import ./bitmap { Priority, max_priority }
-import ./ticks { Span, Ticks, max_ticks }
+import ./bitmap { Priority }
+import ./ticks { Span, Ticks }
 
 // Each time that a task wakes, it runs for `run` ticks, yields, and sleeps for `sleep` ticks.
 pub data Task { priority: Priority, run: Span, sleep: Ticks }
@@ -21,13 +21,9 @@ pub Task is FromText {
   }
 }
 
-// What to say of a task that `read` refused. It has to give every rule that `read` applies.
-pub fn refusal(number: Size) -> LogLine {
-  ranges: LogLine = "a priority from 0 to {max_priority}, a run from 1 to {max_ticks}, and a sleep from 0 to {max_ticks}"
-  "task {number} (counting from 0) must be PRIORITY:RUN:SLEEP, in whole numbers: {ranges}"
-}
+// About this many random tasks keep one core busy.
+pub const tasks_per_core = 5
 
-// About five of these tasks keep one core busy.
 pub fn generate(count: Size, seed: Int) -> List<Task> {
   var rng = random.new(seed)
   List.filled_by(count, _ => Task {
