@@ -27,6 +27,9 @@ pub data Options {
 
 Options is cli.Cli { tasks as "TASK" }
 
+// These are the Bools in Options, and the mark that ends the options.
+fn takes_no_value(option: Str) -> Bool { option is "--in-turns" | "--preempt" | "--" }
+
 // cli words the refusals that follow from Options alone, such as an unknown option. These are all
 // the others.
 type Refusal = too_many_tasks | too_many_ticks | random_range | ticks_range | bad_task(number: Size)
@@ -52,21 +55,25 @@ pub fn parse(arguments: [Str]) -> Options {
   cli.parse<Options>("runqueue", arguments) catch error {
     // cli's own message doesn't say which task is bad. Nor does it give the limit for a number
     // that's too large even for its option's type, and so never gets as far as `machine`.
-    fail match (error.reason, error.name.unquoted()) {
-      (:invalid, "TASK") => refuse(:bad_task(bad_task_number(error, arguments)))
-      (:invalid, "--random") => refuse(:random_range)
-      (:invalid, "--ticks") => refuse(:ticks_range)
+    fail match (error.reason, error.name.unquoted(), error.position) {
+      (:invalid, "TASK", some(at)) => refuse(:bad_task(count_tasks(arguments[..at])))
+      (:invalid, "--random", _) => refuse(:random_range)
+      (:invalid, "--ticks", _) => refuse(:ticks_range)
       else => error
     }
   }
 }
 
-// The number of the task that cli refused. Its position counts options too, so this has cli count
-// the tasks in the arguments that end with it.
-fn bad_task_number(error: cli.Error, arguments: [Str]) -> Size {
-  position = error.position else panic("a bad task is one of the arguments")
-  _ = cli.parse<Options>("runqueue", arguments[..=position]) catch e { return e.operand_count - 1 }
-  panic("a bad task is refused whatever follows it")
+// How many tasks these arguments give. cli says where a bad task is, but counts the options too.
+fn count_tasks(arguments: [Str]) -> Size {
+  var count = 0, is_value = false
+  for argument in arguments {
+    is_option = argument.starts_with("--")
+    if not is_option and not is_value { count += 1 }
+    is_value = is_option and not argument.has('=') and not takes_no_value(argument)
+  }
+
+  count
 }
 
 // These two have their own numbers, so that a slip in a constant fails a proof.

@@ -97,6 +97,14 @@ test "the first bad task is refused by its number, with all three ranges" with s
   expect_refusal(arguments, bad_task_message(number))
 }
 
+// This goes by the help, so that it fails for a new flag that `takes_no_value` doesn't know.
+test "neither an option nor its value is counted as a task" with scenarios {
+  options = saved("help").lines().filter(line => line.starts_with("  --")).map(line => copy line)
+  words = each(options).words().list()
+  value = if words[1] == "N" { "1:1:1" } else { "" }
+  expect_refusal("{words[0]} {value} 5:1:0 5:0:0", bad_task_message(1))
+}
+
 // What may be typed for one part of a task, and which of the refusal's ranges it's in.
 table Part     | text: Str              | is_priority: Bool | is_run: Bool | is_sleep: Bool {
   negative     | "-1"                   | false             | false        | false
