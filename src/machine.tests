@@ -5,12 +5,12 @@ import ./model { Level, PlainQueue, stays_in }
 import ./race { run_in_parallel }
 import ./turns { run_in_turns }
 
-type Few = Int where 1 <= it <= 4
+type OneToFour = Int where 1 <= it <= 4
 type Nap = Int where 0 <= it <= 6
-type SmallTasks = List<(Level, Few, Nap)> where it.size <= 10
+type SmallTasks = List<(Level, OneToFour, Nap)> where it.size <= 10
 
 fn small_machine(
-  core_count: Few,
+  core_count: OneToFour,
   tasks: SmallTasks,
   ticks: Ticks,
   policy: Policy = Policy {},
@@ -23,8 +23,9 @@ fn small_machine(
   }
 }
 
-// A slow and obvious machine, written from the ticket's words. It counts each task's run down a
-// tick at a time, and `wakes` has the core and the tick of each task's latest wake.
+// A slow and obvious machine, which follows the rounds in README.md's "Racing or taking turns". It
+// shares no logic with the real one. It counts each task's run down a tick at a time, in `left`,
+// and `wakes` has the core and the tick of each task's latest wake.
 data PlainMachine {
   machine: Machine,
   queue: PlainQueue = PlainQueue {},
@@ -132,7 +133,10 @@ const policies: List<Policy> = [
   Policy { slice: 3, preempt: true },
 ]
 
-test "cores that take turns agree with a plain simulation" (core_count: Few, tasks: SmallTasks) {
+test "cores that take turns agree with a plain simulation" (
+  core_count: OneToFour,
+  tasks: SmallTasks,
+) {
   for policy in policies {
     machine = small_machine(core_count, tasks, 30, policy)
     expect run_in_turns(machine) == plain_run(machine)
@@ -224,7 +228,7 @@ fn expect_preempted_only_for_more_urgent(run: Run) {
   }
 }
 
-test "cores in turns lose no task, and pass none over" (core_count: Few, tasks: SmallTasks) {
+test "cores in turns lose no task, and pass none over" (core_count: OneToFour, tasks: SmallTasks) {
   for policy in policies {
     machine = small_machine(core_count, tasks, 30, policy)
     run = run_in_turns(machine)
@@ -241,14 +245,14 @@ fn check_parallel_run(machine: Machine) {
   expect_preempted_only_for_more_urgent(run)
 }
 
-test "racing cores lose no task, and pass none over" (core_count: Few, tasks: SmallTasks) {
+test "racing cores lose no task, and pass none over" (core_count: OneToFour, tasks: SmallTasks) {
   check_parallel_run(small_machine(core_count, tasks, 12))
 }
 
 test "racing cores that interrupt tasks lose none, and pass none over" (
-  core_count: Few,
+  core_count: OneToFour,
   tasks: SmallTasks,
-  slice: Few?,
+  slice: OneToFour?,
   preempt: Bool,
 ) {
   check_parallel_run(small_machine(core_count, tasks, 12, Policy { slice, preempt }))
@@ -278,7 +282,7 @@ test "three racing cores preempt tasks and pass them around" {
     (:lowest, 3, 0),
   ]
 
-  slice: Few? = each(none, 2)
+  slice: OneToFour? = each(none, 2)
   check_parallel_run(small_machine(3, tasks, 12, Policy { slice, preempt: true }))
 }
 

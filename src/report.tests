@@ -9,20 +9,20 @@ const tasks: List<Task> = [
   Task { priority: 5, run: 1, sleep: 0 },
 ]
 
-fn posted(task: Size, posted_at: Ticks) -> Entry {
+fn sample_entry(task: Size, posted_at: Ticks) -> Entry {
   Entry { task, priority: tasks[task].priority, posted_at, left: tasks[task].run }
 }
 
-fn sample_run() -> Run {
+fn run_with_idle_core() -> Run {
   Run {
-    picks: [[picked_at(0, posted(0, 0)), picked_at(3, posted(1, 0))], []],
-    waiting: [posted(0, 3), posted(2, 0)],
+    picks: [[picked_at(0, sample_entry(0, 0)), picked_at(3, sample_entry(1, 0))], []],
+    waiting: [sample_entry(0, 3), sample_entry(2, 0)],
     ticks: 4,
   }
 }
 
 test "a report has the tasks, the picks, the waits and the tasks over the limit" {
-  expect render(sample_run(), tasks, 1, Policy {}, warm_up: 0) == """
+  expect render(run_with_idle_core(), tasks, 1, Policy {}, warm_up: 0) == """
     Tasks:
     task  priority  run  sleep
        0       200    3      0
@@ -50,24 +50,25 @@ test "a report has the tasks, the picks, the waits and the tasks over the limit"
 }
 
 test "a report says when no task waited too long" {
-  expect render(sample_run(), tasks, 4, Policy {}, warm_up: 0)
+  expect render(run_with_idle_core(), tasks, 4, Policy {}, warm_up: 0)
     .ends_with("\nTasks that waited longer than 4 ticks: none\n")
 }
 
 test "a report begins with its warm-up" {
   (warm_up, line) = each((1, "Warm-up: 1 tick"), (3, "Warm-up: 3 ticks"))
-  expect render(sample_run(), tasks, 1, Policy {}, warm_up).starts_with("{line}\n\nTasks:\n")
+  expect render(run_with_idle_core(), tasks, 1, Policy {}, warm_up)
+    .starts_with("{line}\n\nTasks:\n")
 }
 
 type TaskNumber = Int where 0 <= it < 4
 type Wait = Int where 0 <= it <= 1000
 
-// A task's stay in the queue, which a pick or the end of the run cut off.
-data Stay { task: TaskNumber, waited: Wait, is_picked: Bool }
+// A generated stay in the queue, which a pick or the end of the run cut off at tick 1000.
+data DrawnStay { task: TaskNumber, waited: Wait, is_picked: Bool }
 
-fn Stay.began(self) -> Ticks { 1000 - @waited }
+fn DrawnStay.began(self) -> Ticks { 1000 - @waited }
 
-fn run_of(stays: [Stay], workload: [Task]) -> Run {
+fn run_of(stays: [DrawnStay], workload: [Task]) -> Run {
   var run = Run { picks: [[], []], waiting: [], ticks: 1000 }
   for index, stay in stays {
     priority = workload[stay.task].priority
@@ -90,10 +91,10 @@ fn rows_of(report: Str, title: Str) -> List<Text> {
   lines[min(2, lines.size)..].map(line => line.words().list().join(" "))
 }
 
-fn longest(stays: [Stay]) -> Int { stays.map(stay => stay.waited).max() else 0 }
+fn longest(stays: [DrawnStay]) -> Int { stays.map(stay => stay.waited).max() else 0 }
 
 // No warm-up, one that ends just as each stay begins, and one that ends a tick later.
-fn warm_ups(stays: [Stay]) -> List<Ticks> {
+fn warm_ups(stays: [DrawnStay]) -> List<Ticks> {
   var ticks: List<Ticks> = [0]
   for stay in stays { ticks.append([stay.began(), stay.began() + 1]) }
   ticks
@@ -101,7 +102,7 @@ fn warm_ups(stays: [Stay]) -> List<Ticks> {
 
 test "a report lists just the tasks that waited too long, and says which waits it counted" (
   levels: [Level; 4],
-  stays: List<Stay>,
+  stays: List<DrawnStay>,
   limit: Wait,
 ) {
   workload = levels.map(level => Task { priority: level.priority, run: 1, sleep: 0 })
@@ -129,14 +130,14 @@ test "a report lists just the tasks that waited too long, and says which waits i
 }
 
 // The mean to the nearest tenth, with a half rounded up, in whole numbers so that it's exact.
-fn mean(stays: [Stay]) -> Text {
+fn mean(stays: [DrawnStay]) -> Text {
   tenths = (20 * stays.sum(stay => stay.waited) + stays.size) / (2 * stays.size)
   "{tenths / 10}.{tenths % 10}"
 }
 
 test "a report has the figures of each priority that was posted" (
   levels: [Level; 4],
-  stays: List<Stay>,
+  stays: List<DrawnStay>,
 ) {
   workload = levels.map(level => Task { priority: level.priority, run: 1, sleep: 0 })
   run = run_of(stays, workload)
@@ -159,7 +160,7 @@ test "a mean is right to the nearest tenth, whatever its fraction" {
   for count in 1..=40 {
     for longer in 0..count {
       stays = List.filled_by(count, index => {
-        Stay { task: 2, waited: whole + Int(index < longer), is_picked: true }
+        DrawnStay { task: 2, waited: whole + Int(index < longer), is_picked: true }
       })
 
       expect rows_of(render(run_of(stays, tasks), tasks, 0, Policy {}, warm_up: 0), "Ticks waited")
@@ -174,14 +175,14 @@ test "with either option and no tasks, the last section says none" {
     .ends_with("1 tick: none\n\nWhere each task's time went: none\n")
 }
 
-type Few = Int where 1 <= it <= 5
+type OneToFive = Int where 1 <= it <= 5
 
 // This looks at what each task was doing in each tick, so the three times add up to the run's
 // ticks, whatever the warm-up.
 test "a report says where each task's time went" (
-  core_count: Few,
-  shapes: [(Level, Few, Few); 6],
-  slice: Few?,
+  core_count: OneToFive,
+  shapes: [(Level, OneToFive, OneToFive); 6],
+  slice: OneToFive?,
   preempt: Bool,
 ) {
   workload =

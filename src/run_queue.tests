@@ -1,6 +1,6 @@
 import ./model { Level, PlainQueue }
 
-type Step = post(Level) | post_any(Priority) | pick
+type QueueStep = post(Level) | post_any(Priority) | pick
 
 fn RunQueue.pick(edit self) -> Entry? { @remove_first(try @most_urgent()) }
 
@@ -15,7 +15,7 @@ test "urgent tasks come first, and equal ones in the order they were posted" {
   expect queue.pick() is none
 }
 
-test "the queue agrees with a plain list" (steps: List<Step>) {
+test "the queue agrees with a plain list" (steps: List<QueueStep>) {
   var queue = RunQueue.new(), plain = PlainQueue {}
   for task, step in steps {
     priority: Priority? = match step {

@@ -5,8 +5,8 @@ import ./model { Level, PlainQueue }
 
 with Ready = RunQueue.new()
 
-type Step = post(Level) | pick | exchange(Level)
-type Steps = List<Step> where it.size <= 5
+type CoreStep = post(Level) | pick | exchange(Level)
+type CoreSteps = List<CoreStep> where it.size <= 5
 type Request = post(Entry) | pick | exchange(Entry)
 
 // What a request gave back. A post gives no task.
@@ -55,7 +55,7 @@ fn entry_for(task: Size, level: Level) -> Entry {
   Entry { task, priority: level.priority, posted_at: 0, left: 1 }
 }
 
-fn make_calls(core: Size, steps: [Step]) -> List<Call<Request, Answer>> {
+fn make_calls(core: Size, steps: [CoreStep]) -> List<Call<Request, Answer>> {
   var calls = List<Call<Request, Answer>>()
   for index, step in steps {
     request: Request = match step {
@@ -71,7 +71,7 @@ fn make_calls(core: Size, steps: [Step]) -> List<Call<Request, Answer>> {
 }
 
 // Gives each script to a core of its own, and then empties the queue, so that a lost task shows.
-fn check_race(scripts: [List<Step>]) {
+fn check_race(scripts: [List<CoreStep>]) {
   var calls = sim.always(bits_match_lists, () => {
     simulate(
       only: [],
@@ -82,12 +82,12 @@ fn check_race(scripts: [List<Step>]) {
     )
   })
 
-  calls.push(make_calls(scripts.size, List.filled(Ready.waiting().size + 1, Step.pick)))
+  calls.push(make_calls(scripts.size, List.filled(Ready.waiting().size + 1, CoreStep.pick)))
   history = concurrency_check.merge(calls)
   expect concurrency_check.find_violation(PlainQueue {}, history, fits) is none
 }
 
-test "cores' posts and picks fit some sequential order" (a: Steps, b: Steps, c: Steps) {
+test "cores' posts and picks fit some sequential order" (a: CoreSteps, b: CoreSteps, c: CoreSteps) {
   check_race([a, b, c])
 }
 

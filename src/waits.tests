@@ -1,31 +1,34 @@
 import ./model { picked_at }
 
 // Tasks 0 and 1 have priority 9, and task 2 has priority 3.
-fn posted(task: Size, posted_at: Ticks) -> Entry {
+fn waiting_since(task: Size, posted_at: Ticks) -> Entry {
   Entry { task, priority: if task < 2 { 9 } else { 3 }, posted_at, left: 1 }
 }
 
-fn sample_run() -> Run {
+fn run_of_five_waits() -> Run {
   Run {
-    picks: [[picked_at(0, posted(0, 0)), picked_at(9, posted(1, 7))], [picked_at(5, posted(1, 0))]],
-    waiting: [posted(0, 9), posted(2, 0)],
+    picks: [
+      [picked_at(0, waiting_since(0, 0)), picked_at(9, waiting_since(1, 7))],
+      [picked_at(5, waiting_since(1, 0))],
+    ],
+    waiting: [waiting_since(0, 9), waiting_since(2, 0)],
     ticks: 10,
   }
 }
 
 test "a priority's waits add up across tasks and cores" {
-  tally = measure(sample_run(), 3, 1, warm_up: 0).kept_by_priority[9]
+  tally = measure(run_of_five_waits(), 3, 1, warm_up: 0).kept_by_priority[9]
   expect tally == Tally { picked: 3, still_waiting: 1, times_over_limit: 2, total: 8, longest: 5 }
   expect tally.mean() == 2.0
 }
 
 test "a task that was never picked has waited for the whole run" {
-  expect measure(sample_run(), 3, 9, warm_up: 0).by_task[2]
+  expect measure(run_of_five_waits(), 3, 9, warm_up: 0).by_task[2]
     == Tally { still_waiting: 1, times_over_limit: 1, total: 10, longest: 10 }
 }
 
 fn times_over(limit: Ticks) -> List<Size> {
-  measure(sample_run(), 3, limit, warm_up: 0).by_task.map(tally => tally.times_over_limit)
+  measure(run_of_five_waits(), 3, limit, warm_up: 0).by_task.map(tally => tally.times_over_limit)
 }
 
 // A wait of exactly the limit isn't over it.
@@ -37,7 +40,7 @@ test times_over {
 }
 
 fn kept_of_priority_9(warm_up: Ticks) -> Tally {
-  measure(sample_run(), 3, 1, warm_up).kept_by_priority[9]
+  measure(run_of_five_waits(), 3, 1, warm_up).kept_by_priority[9]
 }
 
 // Its waits are 0 to 0, 0 to 5, 7 to 9, and 9 to the end. One that spans the warm-up's end is left
@@ -52,7 +55,7 @@ test kept_of_priority_9 {
 // Each task's times over the limit, its longest wait and whether those are from the warm-up, if
 // it's listed.
 fn listed(limit: Ticks, warm_up: Ticks) -> List<(Size, Ticks, Bool)?> {
-  measured = measure(sample_run(), 3, limit, warm_up)
+  measured = measure(run_of_five_waits(), 3, limit, warm_up)
   List.filled_by(3, task => {
     listing = try measured.listing(task)
     (listing.times, listing.longest, listing.is_from_warm_up)

@@ -8,8 +8,9 @@ from decimal import ROUND_HALF_UP, Decimal
 
 Task = namedtuple("Task", "priority run sleep")
 
-# A task's stay in the queue. One that's still waiting at the end has `left` equal to the run's ticks.
-Stay = namedtuple("Stay", "task priority posted left")
+# A task was in the queue from the tick `posted` to the tick `until`. If it's still waiting at the
+# end, `until` is the run's ticks.
+Stay = namedtuple("Stay", "task priority posted until")
 
 # Without an option that interrupts, the report leaves out `ran` and `ended`, so they're worked out.
 Pick = namedtuple("Pick", "tick task priority waited ran ended")
@@ -44,21 +45,21 @@ def follow_tasks(tasks, picks, ticks, slice_):
     """Checks that each wake or interruption is posted once, and that a task yields just when it has
     had its whole run. Returns the stays, and the ticks for which each task slept."""
     stays, posts, slept = [], [0] * len(tasks), [0] * len(tasks)
-    left = [task.run for task in tasks]
+    run_left = [task.run for task in tasks]
     for pick in sorted(picks):
         number, task, end = pick.task, tasks[pick.task], pick.tick + pick.ran
         assert (pick.tick - pick.waited, pick.priority) == (posts[number], task.priority), pick
-        assert 1 <= pick.ran <= min(left[number], slice_ or task.run) and end <= ticks, pick
+        assert 1 <= pick.ran <= min(run_left[number], slice_ or task.run) and end <= ticks, pick
         stays.append(Stay(number, pick.priority, posts[number], pick.tick))
         posts[number] = end
-        left[number] -= pick.ran
+        run_left[number] -= pick.ran
         if end == ticks:
             assert pick.ended == "running", pick
-        elif left[number] == 0:
+        elif run_left[number] == 0:
             assert pick.ended == "yielded", pick
             posts[number] += task.sleep
             slept[number] += min(task.sleep, ticks - end)
-            left[number] = task.run
+            run_left[number] = task.run
         else:
             assert pick.ended == ("sliced" if pick.ran == slice_ else "preempted"), pick
 
@@ -73,11 +74,11 @@ def check_order(stays, ticks, in_turns):
 
     worst_pick = {}
     for stay in stays:
-        if stay.left < ticks:
-            worst_pick[stay.left] = max(rank(stay), worst_pick.get(stay.left, rank(stay)))
+        if stay.until < ticks:
+            worst_pick[stay.until] = max(rank(stay), worst_pick.get(stay.until, rank(stay)))
 
     for stay in stays:
-        for tick in range(stay.posted if in_turns else stay.posted + 1, stay.left):
+        for tick in range(stay.posted if in_turns else stay.posted + 1, stay.until):
             assert worst_pick.get(tick, rank(stay)) <= rank(stay), f"{stay} was passed over at {tick}"
 
 
@@ -90,7 +91,7 @@ def check_preemption(picks, stays, in_turns):
             least_urgent[tick] = min(pick.priority, least_urgent.get(tick, 255))
 
     for stay in stays:
-        for tick in range(stay.posted if in_turns else stay.posted + 1, stay.left):
+        for tick in range(stay.posted if in_turns else stay.posted + 1, stay.until):
             assert least_urgent[tick] >= stay.priority, f"{stay} didn't preempt at {tick}"
 
 
@@ -100,7 +101,7 @@ def expected_times(tasks, picks, stays, slept, ticks):
         ran[pick.task] += pick.ran
 
     for stay in stays:
-        waited[stay.task] += stay.left - stay.posted
+        waited[stay.task] += stay.until - stay.posted
 
     rows = []
     for n, task in enumerate(tasks):
@@ -120,17 +121,17 @@ def expected_summaries(stays, ticks, limit, warm_up):
 
     priority_rows, late_rows = [], []
     for priority, group in sorted(by_priority.items(), reverse=True):
-        waits = [stay.left - stay.posted for stay in group]
-        picked = sum(stay.left < ticks for stay in group)
+        waits = [stay.until - stay.posted for stay in group]
+        picked = sum(stay.until < ticks for stay in group)
         mean = (Decimal(sum(waits)) / len(waits)).quantize(Decimal("0.1"), ROUND_HALF_UP)
         priority_rows.append([priority, picked, len(group) - picked, max(waits), mean])
 
     for task, group in sorted(by_task.items()):
         # A warm-up never hides a task that waited too long.
-        over = [stay for stay in group if stay.left - stay.posted > limit]
+        over = [stay for stay in group if stay.until - stay.posted > limit]
         kept = [stay for stay in over if stay.posted >= warm_up]
-        late = [stay.left - stay.posted for stay in kept or over]
-        picked = "yes" if any(stay.left < ticks for stay in group) else "no"
+        late = [stay.until - stay.posted for stay in kept or over]
+        picked = "yes" if any(stay.until < ticks for stay in group) else "no"
         from_warm_up = "yes" if all(stay.posted < warm_up for stay in over) else "no"
         if late:
             row = [task, group[0].priority, len(late), max(late), picked]
