@@ -28,15 +28,11 @@ Every rule here holds both in a race and in turns, except where it says "in turn
   in turns, and any core may pick them.
 - A waiting task's priority never rises.
 - A task whose RUN or slice is up has left its core before anything can preempt it, so it counts as
-  `yielded` or `sliced`. A core picks at most once in a tick, so every pick runs for at least a tick.
+  `yielded` or `sliced`. A core picks at most once in a tick, so every pick runs for at least a
+  tick.
 - A pick that held its core in the last tick isn't counted as an interruption, even if its slice
   ends with that tick. Nor has it `yielded` if its RUN does.
 - `--slice` has the range of a RUN, which is 1 to 2^56.
-- To "break" the queue is to starve tasks with a workload, or to edit the source. No option makes
-  the queue faulty.
-- A wait runs from the post to the pick. One that's unfinished when the run ends counts up to that
-  end, in the mean, in the longest wait and against the limit.
-- A wait of exactly the limit isn't over it.
 - A mean is rounded to the nearest tenth, and one that's halfway goes up.
 - The report begins with the `Warm-up:` line only if N is above 0.
 - Random tasks are numbered after the given ones. Each has a priority from 0 to 255, a run of 1 to 4
