@@ -55,9 +55,10 @@ all the options.
   `still waiting` when the run ended. `longest` and `mean` cover both, and an unfinished wait counts
   up to the end of the run. So priority 200 had waits of 0, 3 and 3 ticks, and one of 2 that was
   unfinished.
-- **Tasks that waited longer than 5 ticks** lists each task with a wait over `--limit`, and a wait
-  of exactly the limit isn't over it. The row says how many `times` that happened, the `longest` of
-  those waits, and whether the task was `ever picked`. Task 2 never was, and waited for all 8 ticks.
+- **Tasks that waited longer than 5 ticks** lists each task with a wait over `--limit`, finished or
+  not. A wait of exactly the limit isn't over it. The row says how many `times` the task waited too
+  long, the `longest` of those waits, and whether it was `ever picked`. Task 2 never was, and waited
+  for all 8 ticks.
 
 ## Breaking the queue
 
@@ -71,15 +72,17 @@ queue faulty. The queue itself is in three small files, so start with those:
 - **src/shared_queue.stet** has the lock, which makes a pick one step when cores race.
 
 For example, change `pop_front` to `pop_back` in src/run_queue.stet, so that the newest task of a
-priority comes out first. Then see what notices:
+priority comes out first. Then run these:
 
     stet test     # shows the tests that now fail
     stet prove    # shows the claims that can no longer be proved
     stet build    # builds tmp/main without the proofs, so that you can still run it
 
-Given the arguments above, tmp/main now starves task 0 as well. A `claim` in the source is a rule
-that `stet prove` checks for every input, and a `spec fn` defines a term for claims. Neither runs,
-so you can skip them at a first reading. The rest of the program is in these files, all in src/:
+Given the first example's arguments, tmp/main now starves task 0 as well.
+
+A `claim` in the source is a rule that `stet prove` checks for every input, and a `spec fn` defines
+a term for claims. Neither runs, so you can skip them at a first reading. The rest of the program is
+in these files, all in src/:
 
 | File | What it has |
 |-|-|
@@ -90,7 +93,7 @@ so you can skip them at a first reading. The rest of the program is in these fil
 | waits.stet, time_use.stet, report.stet | The figures, and how they're laid out |
 | main.stet, command_line.stet | The command, its options, its limits and its refusals |
 | workload.stet, ticks.stet | Tasks, both given and random, and simulated time |
-| core_terms.stet, accounting.stet | Terms for the claims about a core, and about lost tasks and ticks |
+| core_terms.stet, accounting.stet | Terms for the claims about cores, tasks and ticks |
 
 A file's tests are beside it, in a .tests file, and machine.tests covers both kinds of run. The
 tests in src/end_to_end/ run the whole command, with a file for each subject and their full reports
